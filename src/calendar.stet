@@ -15,3 +15,8 @@ pub fn Period.before(day: Day) -> Period { Period { from: first_day, until: day 
 pub fn Period.has(self, day: Day) -> Bool { @from <= day < @until }
 
 pub fn Period.days(self) -> Int { @until - @from }
+
+// A term is at most a century, and begins at least a century before the year 10000, so the day that
+// it ends can always be written as a date.
+pub type Months = Int where 0 <= it <= 1200
+pub type StartDate = Date where it.year < 9900, "must be before the year 9900"
