@@ -1,7 +1,9 @@
 // What the tests share.
 import time { Date }
 import ./calendar { Day }
-import ./policy { Policy }
+import ./career { Career }
+import ./history { Change, Cost, Dependent, Destination, Employee, Event, Posting, Separation }
+import ./policy { Name, Policy }
 
 pub const policy_json: Str = embed "../demo/policy.json"
 
@@ -17,3 +19,30 @@ pub fn policy_with(before: Str, after: Str) -> Policy {
 pub fn date(text: Text) -> Date { Date.parse(text) else panic("a test has a bad date") }
 
 pub fn day(text: Text) -> Day { date(text).day_number() }
+
+pub fn event(on: Text, take change: Change) -> Event { Event(date(on), change) }
+
+pub fn ordered(on: Text, city: Name, cost: Cost = 0) -> Event {
+  event(on, :posting(Posting { city, initiator: :employer, cost }))
+}
+
+pub fn requested(on: Text, city: Name, cost: Cost = 0) -> Event {
+  event(on, :posting(Posting { city, initiator: :employee, cost }))
+}
+
+pub fn duty(on: Text, city: Name) -> Event { event(on, :temporary_duty(Destination { city })) }
+
+pub fn evacuated(on: Text, city: Name) -> Event { event(on, :evacuation(Destination { city })) }
+
+pub fn arrives(on: Text, name: Name) -> Event { event(on, :arrival(Dependent { name })) }
+
+pub fn departs(on: Text, name: Name) -> Event { event(on, :departure(Dependent { name })) }
+
+pub fn resigns(on: Text) -> Event { event(on, :separation(Separation { initiator: :employee })) }
+
+pub fn let_go(on: Text) -> Event { event(on, :separation(Separation { initiator: :employer })) }
+
+// Ana's career under the demo's policy. Her dependents are Ben and Cleo.
+pub fn career_of(take events: List<Event>) -> Career {
+  Career(demo_policy(), Employee { name: "Ana", dependents: ["Ben", "Cleo"], events })
+}

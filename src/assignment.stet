@@ -1,0 +1,88 @@
+// Where an employee and their family are during one posting, and how each event moves them.
+import ./calendar { Day }
+import ./policy { City, Name }
+
+pub type Member = employee | dependent(Name)
+
+// Why someone is in a city.
+pub type Reason = posting | temporary_duty | evacuation
+
+pub data Place { city: Frozen<City>, reason: Reason }
+
+pub type Assignment {
+  pub readonly post: Frozen<City>,
+  pub readonly duty: Frozen<City>? = none,
+  pub readonly haven: Frozen<City>? = none,
+  pub readonly family: Set<Name> = Set(),  // The dependents who live at the post.
+}
+  // Nobody lives at an evacuated post.
+  claim @haven is none or @family.is_empty()
+
+pub table Conflict | message: Str {
+  same_city        | "the employee is already posted to that city"
+  not_on_duty      | "the employee isn't on temporary duty"
+  not_evacuated    | "the post isn't evacuated"
+  evacuated        | "a dependent can't arrive at an evacuated post"
+  already_at_post  | "that dependent already lives at the post"
+  not_at_post      | "that dependent doesn't live at the post"
+}
+
+pub fn Assignment.new(take post: Frozen<City>) -> Assignment { Assignment { post } }
+
+// The place that a member's day belongs to. A dependent who lives elsewhere has none.
+pub fn Assignment.place_of(self, member: Member) -> Place? {
+  claim match member {
+    :employee => result is not none
+    :dependent(name) => (result is not none) == @family.has(name)
+  }
+
+  claim if member is :dependent(_) and result is some(place) { identical(place.city, @post) }
+
+  at_post = Place { city: @post, reason: :posting }
+  if member is :dependent(name) {
+    return if @family.has(name) { at_post } else { none }
+  }
+
+  if @duty is some(city) { return Place { city, reason: :temporary_duty } }
+  if @haven is some(city) { return Place { city, reason: :evacuation } }
+  at_post
+}
+
+pub fn Assignment.start_duty(edit self, take city: Frozen<City>) {
+  if city.name == @post.name { fail Conflict.same_city }
+  @duty = city
+}
+
+pub fn Assignment.end_duty(edit self) {
+  if @duty is none { fail Conflict.not_on_duty }
+  @duty = none
+}
+
+pub fn Assignment.evacuate(edit self, take haven: Frozen<City>) {
+  if haven.name == @post.name { fail Conflict.same_city }
+  @family = Set()
+  @haven = haven
+}
+
+pub fn Assignment.end_evacuation(edit self) {
+  if @haven is none { fail Conflict.not_evacuated }
+  @haven = none
+}
+
+pub fn Assignment.arrive(edit self, dependent: Name) {
+  if @haven is not none { fail Conflict.evacuated }
+  if @family.has(dependent) { fail Conflict.already_at_post }
+  @family.add(dependent)
+}
+
+pub fn Assignment.depart(edit self, dependent: Name) {
+  if not @family.has(dependent) { fail Conflict.not_at_post }
+  @family.swap_remove(dependent)
+}
+
+// Whether all of its cities have a grade from `day` on.
+pub spec fn Assignment.is_graded_by(self, day: Day) -> Bool {
+  @post.grades.has_begun(day)
+    and (if @duty is some(city) { city.grades.has_begun(day) } else { true })
+    and (if @haven is some(city) { city.grades.has_begun(day) } else { true })
+}

@@ -1,0 +1,185 @@
+// Folds an employee's events into where each member of the family was on each day.
+import time { Date }
+import ./assignment { Assignment, Conflict, Member, Place }
+import ./calendar { Day }
+import ./history { Change, Employee, Event }
+import ./policy { City, Name, Policy }
+import ./timeline { Timeline }
+
+pub type Status = not_yet_posted | serving(Assignment) | separated
+
+// A history that has been checked against a policy.
+pub type Career { pub readonly employee: Employee, pub readonly statuses: Timeline<Status> }
+  // Nobody is ever in a city that has no grade yet.
+  claim every entry in @statuses.entries { entry.value.is_graded_by(entry.from) }
+
+pub type Problem =
+  | unknown_city(Text)
+  | ungraded_city(Text)
+  | unknown_dependent(Text)
+  | out_of_order
+  | not_yet_posted
+  | separated
+  | conflict(Conflict)
+
+Problem is Shown {
+  fn text(self) -> Text {
+    match self {
+      :unknown_city(name) => "{name} isn't among the policy's cities"
+      :ungraded_city(name) => "{name} has no grade yet on that day"
+      :unknown_dependent(name) => "{name} isn't among the employee's dependents"
+      :out_of_order => "it's dated before the event above it"
+      :not_yet_posted => "a history has to begin with a posting"
+      :separated => "the employee has already left the service"
+      :conflict(conflict) => conflict.message
+    }
+  }
+}
+
+// Events are numbered from 1.
+pub type Refusal = repeated_dependent(Text) | bad_event(number: Int, on: Date, Problem)
+
+Refusal is Shown {
+  fn text(self) -> Text {
+    match self {
+      :repeated_dependent(name) => "{name} is listed twice as a dependent"
+      :bad_event(number, on, problem) => "event {number}, on {on}: {problem}"
+    }
+  }
+}
+
+pub fn Career.new(policy: Policy, take employee: Employee) -> Career {
+  claim if succeeds { follows_family(result.statuses, (old employee).events) }
+
+  var dependents = Set<Name>()
+  for name in employee.dependents {
+    if not dependents.add(name) { fail Refusal.repeated_dependent(name) }
+  }
+
+  Career { statuses: replay(policy, dependents, employee.events), employee }
+}
+
+// The place that a member's day belongs to. There's none outside the employee's service, or for a
+// dependent who doesn't live at the post.
+pub fn Career.place_on(self, member: Member, day: Day) -> Place? {
+  (try @statuses.on(day)).place_of(member)
+}
+
+pub fn Status.place_of(self, member: Member) -> Place? {
+  if self is :serving(assignment) { assignment.place_of(member) } else { none }
+}
+
+fn replay(policy: Policy, dependents: Set<Name>, events: [Event]) -> Timeline<Status> {
+  claim if succeeds {
+    every entry in result.entries { entry.value.is_graded_by(entry.from) }
+  }
+
+  claim if succeeds { follows_family(result, events) }
+
+  var statuses = Timeline<Status>.new(), status = Status.not_yet_posted
+  for at, event in events {
+    invariant every entry in statuses.entries { entry.value.is_graded_by(entry.from) }
+    invariant if statuses.entries.last() is some(last) {
+      status.is_graded_by(last.from)
+    } else {
+      status is :not_yet_posted
+    }
+
+    invariant every name: Name { status.houses(name) == lives_at_post(events[..at], name) }
+    invariant follows_family(statuses, events[..at])
+
+    day = event.on.day_number()
+    if statuses.changes_after(day) { fail Refusal.bad_event(at + 1, event.on, :out_of_order) }
+    status = status.after(event, policy, dependents) catch failure {
+      problem = match failure {
+        Problem(found) => found
+        Conflict(conflict) => Problem.conflict(conflict)
+      }
+
+      fail Refusal.bad_event(at + 1, event.on, problem)
+    }
+
+    statuses.change(day, status)
+  }
+
+  statuses
+}
+
+fn Status.after(take self, event: Event, policy: Policy, dependents: Set<Name>) -> Status {
+  claim if succeeds and (old self).is_graded_by(event.on.day_number()) {
+    result.is_graded_by(event.on.day_number())
+  }
+
+  claim if succeeds {
+    every name: Name {
+      result.houses(name) == is_at_post_after(event, name, (old self).houses(name))
+    }
+  }
+
+  day = event.on.day_number()
+  var assignment = match take self {
+    :serving(current) => current
+    :separated => fail Problem.separated
+    :not_yet_posted => {
+      :posting(first) = event.change.value else fail Problem.not_yet_posted
+      return :serving(Assignment(graded_city(policy, first.city, day)))
+    }
+  }
+
+  if event.change.value is :arrival(who) | :departure(who) and not dependents.has(who.name) {
+    fail Problem.unknown_dependent(who.name)
+  }
+
+  match event.change.value {
+    // Taking this as a new tour would get around the limit on tours.
+    :posting(to) if to.city == assignment.post.name => fail Conflict.same_city
+    :posting(to) => assignment = Assignment(graded_city(policy, to.city, day))
+    :temporary_duty(to) => assignment.start_duty(graded_city(policy, to.city, day))
+    :temporary_duty_end => assignment.end_duty()
+    :evacuation(to) => assignment.evacuate(graded_city(policy, to.city, day))
+    :evacuation_end => assignment.end_evacuation()
+    :arrival(who) => assignment.arrive(who.name)
+    :departure(who) => assignment.depart(who.name)
+    :separation(_) => return :separated
+  }
+
+  :serving(assignment)
+}
+
+fn graded_city(policy: Policy, name: Name, day: Day) -> Frozen<City> {
+  city = policy.city(name) else fail Problem.unknown_city(name)
+  if not city.grades.has_begun(day) { fail Problem.ungraded_city(name) }
+  city
+}
+
+pub spec fn Status.is_graded_by(self, day: Day) -> Bool {
+  if self is :serving(assignment) { assignment.is_graded_by(day) } else { true }
+}
+
+spec fn Status.houses(self, name: Name) -> Bool {
+  self is :serving(assignment) and assignment.family.has(name)
+}
+
+// Only their own arrival brings a dependent to the post.
+spec fn is_at_post_after(event: Event, name: Name, was_at_post: Bool) -> Bool {
+  match event.change.value {
+    :arrival(who) => was_at_post or who.name == name
+    :departure(who) => was_at_post and who.name != name
+    :posting(_) | :evacuation(_) | :separation(_) => false
+    :temporary_duty(_) | :temporary_duty_end | :evacuation_end => was_at_post
+  }
+}
+
+spec fn lives_at_post(events: [Event], name: Name) -> Bool {
+  last = events.last() else return false
+  is_at_post_after(last, name, lives_at_post(events[..events.size - 1], name))
+}
+
+// Each event has a status from its date on, which houses just those who then live at the post.
+spec fn follows_family(statuses: Timeline<Status>, events: [Event]) -> Bool {
+  statuses.entries.size == events.size and every at, entry in statuses.entries {
+    entry.from == events[at].on.day_number() and every name: Name {
+      entry.value.houses(name) == lives_at_post(events[..at + 1], name)
+    }
+  }
+}

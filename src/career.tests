@@ -1,0 +1,86 @@
+import ./samples {
+  arrives, career_of, day, demo_policy, departs, duty, evacuated, event, ordered, resigns,
+}
+
+fn Career.city_on(self, member: Member, on: Text) -> Text? {
+  (try @place_on(member, day(on))).city.name
+}
+
+fn refusal(take events: List<Event>) -> Text {
+  _ = career_of(events) catch e { return "{e}" }
+  "accepted"
+}
+
+test "the family stays at the post during temporary duty" {
+  career = career_of([
+    ordered("2024-01-01", "Jakarta"),
+    arrives("2024-01-01", "Ben"),
+    duty("2024-02-01", "London"),
+    event("2024-03-01", :temporary_duty_end),
+  ])
+  expect career.city_on(:employee, "2023-12-31") is none
+  expect career.city_on(:employee, "2024-02-01") == "London"
+  expect career.city_on(:dependent("Ben"), "2024-02-01") == "Jakarta"
+  expect career.city_on(:dependent("Cleo"), "2024-02-01") is none
+  expect career.city_on(:employee, "2024-03-01") == "Jakarta"
+}
+
+test "someone on duty elsewhere joins an evacuation when the duty ends" {
+  career = career_of([
+    ordered("2024-01-01", "Jakarta"),
+    duty("2024-02-01", "London"),
+    evacuated("2024-02-10", "Singapore"),
+    event("2024-03-01", :temporary_duty_end),
+    event("2024-04-01", :evacuation_end),
+  ])
+  expect career.city_on(:employee, "2024-02-10") == "London"
+  expect career.city_on(:employee, "2024-03-01") == "Singapore"
+  expect career.city_on(:employee, "2024-04-01") == "Jakarta"
+}
+
+test "a dependent's stay ends with a departure, an evacuation, a new posting or a separation" {
+  ending = each(
+    departs("2024-02-01", "Ben"),
+    evacuated("2024-02-01", "Singapore"),
+    ordered("2024-02-01", "London"),
+    resigns("2024-02-01"),
+  )
+  career = career_of([ordered("2024-01-01", "Jakarta"), arrives("2024-01-05", "Ben"), ending])
+  expect career.city_on(:dependent("Ben"), "2024-01-31") == "Jakarta"
+  expect career.city_on(:dependent("Ben"), "2024-02-01") is none
+}
+
+test "an event that can't follow a posting is refused, with its number and date" {
+  on = "2019-06-01"
+  (second, why) = each(
+    (ordered(on, "Oslo"), "Oslo isn't among the policy's cities"),
+    (duty(on, "Port Moresby"), "Port Moresby has no grade yet on that day"),
+    (ordered(on, "Jakarta"), "the employee is already posted to that city"),
+    (duty(on, "Jakarta"), "the employee is already posted to that city"),
+    (evacuated(on, "Jakarta"), "the employee is already posted to that city"),
+    (event(on, :temporary_duty_end), "the employee isn't on temporary duty"),
+    (event(on, :evacuation_end), "the post isn't evacuated"),
+    (arrives(on, "Dev"), "Dev isn't among the employee's dependents"),
+    (departs(on, "Ben"), "that dependent doesn't live at the post"),
+  )
+  expect refusal([ordered("2019-01-01", "Jakarta"), second]) == "event 2, on {on}: {why}"
+}
+
+test "a history that contradicts itself is refused" {
+  posted = ordered("2024-01-01", "Jakarta")
+  ben = arrives("2024-01-01", "Ben")
+  expect refusal([ben]) == "event 1, on 2024-01-01: a history has to begin with a posting"
+  expect refusal([posted, arrives("2023-12-31", "Ben")])
+    == "event 2, on 2023-12-31: it's dated before the event above it"
+  expect refusal([posted, ben, ben])
+    == "event 3, on 2024-01-01: that dependent already lives at the post"
+  expect refusal([posted, evacuated("2024-01-01", "London"), ben])
+    == "event 3, on 2024-01-01: a dependent can't arrive at an evacuated post"
+  expect refusal([posted, resigns("2024-01-01"), posted])
+    == "event 3, on 2024-01-01: the employee has already left the service"
+}
+
+test "a dependent can't be listed twice" {
+  employee = Employee { name: "Ana", dependents: ["Ben", "Ben"], events: [] }
+  expect Career(demo_policy(), employee) fails Refusal.repeated_dependent("Ben")
+}

@@ -1,0 +1,38 @@
+// An employee's record, as the personnel team writes it. `Career.new` checks that it makes sense.
+import format
+import json { Json }
+import ./calendar { StartDate }
+import ./policy { Name }
+
+pub type Money = Decimal(2)
+pub type Cost = Money where it >= 0
+
+pub data Employee { name: Name, dependents: List<Name> = [], events: List<Event> }
+
+Employee is Json
+
+pub data Event { on: StartDate, change: format.Flat<Change> }
+
+pub type Change =
+  | posting(Posting)
+  | temporary_duty(Destination)
+  | temporary_duty_end
+  | evacuation(Destination)
+  | evacuation_end
+  | arrival(Dependent)
+  | departure(Dependent)
+  | separation(Separation)
+
+Change is Json { tag = :member("type") }
+
+// Who wanted a move. It has no default, since it decides who pays.
+pub type Initiator = employer | employee
+
+pub data Posting { city: Name, initiator: Initiator, cost: Cost = 0 }
+pub data Destination { city: Name }
+pub data Dependent { name: Name }
+pub data Separation { initiator: Initiator }
+
+pub fn Event.new(on: StartDate, take change: Change) -> Event {
+  Event { on, change: format.Flat(change) }
+}
