@@ -1,4 +1,6 @@
 // Gives each day that a family member served to one city, at that day's grade.
+part proofs/ledger
+
 import ./assignment { Member, Place }
 import ./calendar { Day, Period }
 import ./career { Career }
@@ -7,27 +9,15 @@ import ./policy { Grade, WeightedDays }
 // A run of days in one place, at one grade.
 pub data Stretch { period: Period, place: Place, grade: Grade }
 
-// Days at home earn nothing, whatever its grade.
-pub fn Stretch.weighted_days(self) -> WeightedDays {
-  if @place.city.is_home { 0 } else { @grade.terms.weight * @period.days() }
-}
+// The part of each day's weight that a total leaves out.
+pub type Baseline = WeightedDays where 0 <= it <= 1
 
 // The member's days within a period, in order.
 pub fn stretches(career: Career, member: Member, period: Period) -> List<Stretch> {
-  // A day on which the member had a place is counted once, and no other day is counted.
-  claim every day: Day {
-    times_counted(result, day)
-      == if period.has(day) and career.place_on(member, day) is not none { 1 } else { 0 }
-  }
-
-  // It's counted in that place, at the grade that the city had on that day.
+  claim counts_each_day_once(result, career, member, period)
+  claim has_each_days_grade(result, career, member)
   claim every stretch in result {
-    every day: Day {
-      if stretch.period.has(day) {
-        identical(career.place_on(member, day), some(stretch.place))
-          and identical(stretch.place.city.grades.on(day), some(stretch.grade))
-      }
-    }
+    period.from <= stretch.period.from < stretch.period.until <= period.until
   }
 
   var found = List<Stretch>()
@@ -59,6 +49,68 @@ fn by_grade(place: Place, period: Period) -> List<Stretch> {
     .map(span => Stretch { period: span.period, place, grade: span.value })
 }
 
+// Adds up the weights of the member's days abroad, less `above` for each day.
+pub fn weighted_days(
+  career: Career,
+  member: Member,
+  period: Period,
+  above: Baseline = 0,
+) -> WeightedDays {
+  claim result.units == worth(career, member, period, above)
+  claim result >= 0
+
+  var total: WeightedDays = 0
+  served = stretches(career, member, period)
+  for at, stretch in served {
+    invariant total >= 0
+    invariant total.units == served[..at].sum(done => stretch_worth(done, above, period.until))
+
+    if not stretch.place.city.is_home {
+      total += (stretch.grade.terms.weight - above) * stretch.period.days()
+    }
+  }
+
+  proof adds_up_by_day(served, career, member, period, above, period.until)
+  total
+}
+
+// What `weighted_days` means, a day at a time and in hundredths.
+pub spec fn worth(career: Career, member: Member, period: Period, above: Baseline) -> Int {
+  range_list(period.from, period.until).sum(day => day_worth(career, member, day, above))
+}
+
+spec fn day_worth(career: Career, member: Member, number: Int, above: Baseline) -> Int {
+  day = Day.of(number) else return 0
+  place = career.place_on(member, day) else return 0
+  grade = place.city.grades.on(day) else return 0
+  if place.city.is_home { 0 } else { grade.terms.weight.units - above.units }
+}
+
 spec fn times_counted(ledger: [Stretch], day: Day) -> Int {
   ledger.count(stretch => stretch.period.has(day))
+}
+
+// A day on which the member had a place is counted once, and no other day is counted.
+spec fn counts_each_day_once(
+  ledger: [Stretch],
+  career: Career,
+  member: Member,
+  period: Period,
+) -> Bool {
+  every day: Day {
+    times_counted(ledger, day)
+      == if period.has(day) and career.place_on(member, day) is not none { 1 } else { 0 }
+  }
+}
+
+// A day is counted where the member was, at the grade that the city had on that day.
+spec fn has_each_days_grade(ledger: [Stretch], career: Career, member: Member) -> Bool {
+  every stretch in ledger {
+    every day: Day {
+      if stretch.period.has(day) {
+        identical(career.place_on(member, day), some(stretch.place))
+          and identical(stretch.place.city.grades.on(day), some(stretch.grade))
+      }
+    }
+  }
 }
