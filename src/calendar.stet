@@ -3,7 +3,8 @@ import time { Date }
 
 pub type Day = time.DayNumber
 
-const first_day: Day = -719_528  // 0000-01-01
+pub const first_day: Day = -719_528  // 0000-01-01
+pub const last_day: Day = 2_932_896  // 9999-12-31
 
 // The days from `from` up to `until`, which is left out. So a day of travel belongs to the period
 // that it begins.
@@ -20,3 +21,8 @@ pub fn Period.days(self) -> Int { @until - @from }
 // it ends can always be written as a date.
 pub type Months = Int where 0 <= it <= 1200
 pub type StartDate = Date where it.year < 9900, "must be before the year 9900"
+
+// The first day after a term. In a month that's too short, it's the last day of the month.
+pub fn term_end(start: StartDate, months: Months) -> Day {
+  (start.plus_months(months) else never).day_number()
+}

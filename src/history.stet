@@ -36,3 +36,26 @@ pub data Separation { initiator: Initiator }
 pub fn Event.new(on: StartDate, take change: Change) -> Event {
   Event { on, change: format.Flat(change) }
 }
+
+// A posting or a separation. These are the only events that begin or end a tour.
+pub data Move { on: StartDate, initiator: Initiator }
+
+pub fn Event.move(self) -> Move? {
+  claim every move: Move { (result == move) == @is_move(move) }
+
+  match @change.value {
+    :posting(posting) => Move { on: @on, initiator: posting.initiator }
+    :separation(separation) => Move { on: @on, initiator: separation.initiator }
+    else => none
+  }
+}
+
+pub spec fn Event.is_move(self, move: Move) -> Bool {
+  @on == move.on
+    and ((@change.value is :posting(posting) and posting.initiator == move.initiator)
+      or (@change.value is :separation(separation) and separation.initiator == move.initiator))
+}
+
+pub spec fn Event.is_posting(self, move: Move, cost: Cost) -> Bool {
+  @is_move(move) and @change.value is :posting(posting) and posting.cost == cost
+}

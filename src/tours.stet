@@ -1,0 +1,65 @@
+// A tour runs from a posting to the next posting, or to a separation.
+import time { Date }
+import ./calendar { Day, Period, StartDate }
+import ./career { Career }
+import ./history { Cost, Event, Move }
+import ./policy { City, Grade }
+
+pub data Tour { post: Frozen<City>, start: Move, cost: Cost, end: Move? = none }
+  where post.grades.has_begun(start.on.day_number())
+
+// The tours that had begun by `today`, in order. One that hadn't ended by then has no end.
+pub fn begun_by(career: Career, today: Day) -> List<Tour> {
+  claim every tour in result { tour.is_recorded_in(career.employee.events) }
+
+  var found = List<Tour>()
+  for at, event in career.employee.events {
+    invariant every tour in found { tour.is_recorded_in(career.employee.events) }
+
+    if event.on.day_number() > today { break }
+    move = event.move() else continue
+    if edit found.last() is some(previous) { previous.end = move }
+    if event.change.value is :posting(posting) {
+      :serving(assignment) =
+        career.statuses.entries[at].value else panic("a posting begins an assignment")
+      found.push(Tour { post: assignment.post, start: move, cost: posting.cost })
+    }
+  }
+
+  found
+}
+
+pub fn Tour.first_grade(self) -> Grade { @post.grades.on(@start.on.day_number()) else never }
+
+// The first day on which the tour has reached its limit. A tour at home has no limit.
+pub fn Tour.rotation_day(self) -> Day? {
+  claim (result is none) == @post.is_home
+  claim if result is some(due) { due >= @start.on.day_number() and @is_at_limit(due) }
+  claim if result is some(due) {
+    every day: Day {
+      if @start.on.day_number() <= day < due { not @is_at_limit(day) }
+    }
+  }
+
+  if @post.is_home { return none }
+  spans = @post.grades.spans(Period { from: @start.on.day_number(), until: calendar.last_day })
+  due_days = spans.filter_map(span => {
+    due = max(span.period.from, calendar.term_end(@start.on, span.value.terms.tour_months))
+    if due < span.period.until { some(due) } else { none }
+  })
+
+  // No period has the calendar's last day, and every term has ended by then.
+  due_days.min() else calendar.last_day
+}
+
+// Whether the tour has lasted as long as the post's grade on `day` allows.
+spec fn Tour.is_at_limit(self, day: Day) -> Bool {
+  @post.grades.on(day) is some(grade)
+    and @start.on.plus_months(grade.terms.tour_months) is some(limit)
+    and limit.day_number() <= day
+}
+
+pub spec fn Tour.is_recorded_in(self, events: [Event]) -> Bool {
+  events.any(event => event.is_posting(@start, @cost))
+    and (if @end is some(end) { events.any(event => event.is_move(end)) } else { true })
+}
