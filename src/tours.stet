@@ -1,9 +1,8 @@
 // A tour runs from a posting to the next posting, or to a separation.
-import time { Date }
-import ./calendar { Day, Period, StartDate }
+import ./calendar { Day, Months, Period }
 import ./career { Career }
 import ./history { Cost, Event, Move }
-import ./policy { City, Grade }
+import ./policy { City }
 
 pub data Tour { post: Frozen<City>, start: Move, cost: Cost, end: Move? = none }
   where post.grades.has_begun(start.on.day_number())
@@ -29,7 +28,12 @@ pub fn begun_by(career: Career, today: Day) -> List<Tour> {
   found
 }
 
-pub fn Tour.first_grade(self) -> Grade { @post.grades.on(@start.on.day_number()) else never }
+// The tour's limit as it stood on its first day.
+pub fn Tour.first_limit(self) -> Months? {
+  if @post.is_home { return none }
+  grade = @post.grades.on(@start.on.day_number()) else never
+  grade.terms.tour_months
+}
 
 // The first day on which the tour has reached its limit. A tour at home has no limit.
 pub fn Tour.rotation_day(self) -> Day? {

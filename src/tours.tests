@@ -1,3 +1,4 @@
+import time { Date }
 import ./history { Employee }
 import ./samples { career_of, day, duty, evacuated, ordered, policy_with, requested, resigns }
 

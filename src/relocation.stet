@@ -1,0 +1,59 @@
+// Winds down the duty to repay the cost of a move that the employee asked for.
+import time { Date }
+import ./calendar { Day, Months }
+import ./history { Cost, Money }
+import ./policy { Name }
+import ./tours { Tour }
+
+// What fell due when the employee chose to leave `post` early.
+pub data Repayment { on: Date, post: Name, amount: Money }
+
+// What the employee would owe for the tour's move, if they chose to leave on `day`.
+pub fn repayable(tour: Tour, day: Day, repayment_months: Months) -> Money {
+  require day >= tour.start.on.day_number()
+
+  claim 0 <= result <= tour.cost
+  claim if tour.start.initiator is :employer { result == 0 }
+
+  // Someone who has to rotate never pays for leaving, even for a post that they requested.
+  claim if tour.rotation_day() is some(due) and due <= day { result == 0 }
+
+  if tour.start.initiator is :employer { return 0 }
+  if tour.rotation_day() is some(due) and due <= day { return 0 }
+
+  months = min(repayment_months, tour.first_limit() else repayment_months)
+  end = calendar.term_end(tour.start.on, months)
+  if day >= end { return 0 }
+  share(tour.cost, end - day, end - tour.start.on.day_number())
+}
+
+// Rounds down, in the employee's favor.
+fn share(cost: Cost, days_left: Int, days: Int) -> Money {
+  require 0 < days_left <= days
+
+  claim result.units == cost.units * days_left / days
+
+  cost.mul_div(days_left, days, :down) else never
+}
+
+pub proof fn staying_never_costs_more(tour: Tour, day: Day, later: Day, months: Months) {
+  require tour.start.on.day_number() <= day <= later
+
+  claim repayable(tour, later, months) <= repayable(tour, day, months)
+}
+
+// What the end of a tour made due, if anything.
+pub fn repayment(tour: Tour, repayment_months: Months) -> Repayment? {
+  claim if result is some(due) {
+    tour.start.initiator is :employee
+      and tour.end is some(end)
+      and end.initiator is :employee
+      and end.on == due.on
+      and 0 < due.amount <= tour.cost
+  }
+
+  end = try tour.end
+  if end.initiator is :employer { return none }
+  amount = repayable(tour, end.on.day_number(), repayment_months)
+  if amount == 0 { none } else { Repayment { on: end.on, post: tour.post.name, amount } }
+}

@@ -1,0 +1,56 @@
+import ./history { Event }
+import ./samples { career_of, date, day, duty, evacuated, let_go, ordered, requested, resigns }
+
+fn tours_of(take events: List<Event>) -> List<Tour> {
+  tours.begun_by(career_of(events), calendar.last_day)
+}
+
+fn repayments(take events: List<Event>) -> List<Repayment> {
+  tours_of(events).filter_map(tour => repayment(tour, 24))
+}
+
+test "the cost winds down evenly by the day, rounded down" {
+  tour = tours_of([requested("2025-01-01", "London", 1000)])[0]
+  expect repayable(tour, day("2025-01-01"), 24) == 1000
+  expect repayable(tour, day("2026-01-01"), 24) == 500
+  expect repayable(tour, day("2026-12-31"), 24) == 1.36
+  expect repayable(tour, day("2027-01-01"), 24) == 0
+  expect repayable(tour, day("2025-01-01"), 0) == 0
+}
+
+test "a tour that's shorter than the repayment term winds it down sooner" {
+  tour = tours_of([requested("2025-01-01", "Port Moresby", 546)])[0]
+  expect repayable(tour, day("2026-06-30"), 24) == 1
+  expect repayable(tour, day("2026-07-01"), 24) == 0
+}
+
+test "a regrading that forces a rotation ends the duty" {
+  tour = tours_of([requested("2022-10-01", "Jakarta", 1096)])[0]
+  expect repayable(tour, day("2025-06-30"), 36) == 93
+  expect repayable(tour, day("2025-07-01"), 36) == 0
+}
+
+test "the largest cost doesn't overflow" {
+  tour = tours_of([requested("2025-01-01", "London", Money.units(Int.max_value()))])[0]
+  expect repayable(tour, day("2026-01-01"), 24).units == Int.max_value() / 2
+}
+
+test "choosing to leave makes the rest due" {
+  leaving = each(resigns("2026-01-01"), requested("2026-01-01", "Jakarta", 9))
+  expect repayments([requested("2025-01-01", "London", 1000), leaving])
+    == [Repayment { on: date("2026-01-01"), post: "London", amount: 500 }]
+}
+
+test "being ordered away makes nothing due" {
+  on = "2026-01-01"
+  order = each(ordered(on, "Jakarta"), let_go(on), duty(on, "Jakarta"), evacuated(on, "Jakarta"))
+  expect repayments([requested("2025-01-01", "London", 1000), order]) == []
+}
+
+test "resigning after an ordered move costs nothing, for that move or the one before" {
+  expect repayments([
+    requested("2025-01-01", "London", 1000),
+    ordered("2025-02-01", "Jakarta", 2000),
+    resigns("2025-02-02"),
+  ]) == []
+}
