@@ -1,0 +1,49 @@
+import ./samples { arrives, date, demo_policy, evacuated, ordered, requested, resigns }
+
+fn standing_of(take events: List<Event>, on: Text) -> Standing {
+  Standing(demo_policy(), Employee { name: "Ana", dependents: ["Ben"], events }, date(on))
+}
+
+test "the whole standing of an evacuated family" {
+  events = [
+    requested("2025-01-01", "Port Moresby", 5460),
+    arrives("2025-02-01", "Ben"),
+    evacuated("2025-10-01", "Singapore"),
+  ]
+  expect standing_of(events, "2025-10-11") == Standing {
+    name: "Ana",
+    on: date("2025-10-11"),
+    service: :serving(CurrentTour {
+      post: "Port Moresby",
+      since: date("2025-01-01"),
+      whereabouts: Whereabouts { city: "Singapore", grade: "A", reason: :evacuation },
+      rotation: Rotation { due: date("2026-07-01"), days_left: 263 },
+      repayable: 2630,
+      hardship_credit: 273,
+      may_request: ["B", "C", "D"],
+    }),
+    leave: Leave { weighted_days: 556, trips_earned: 1, toward_next_trip: 16 },
+    dependents: [
+      DependentStanding {
+        name: "Ben",
+        is_at_post: false,
+        leave: Leave { weighted_days: 484, trips_earned: 0, toward_next_trip: 484 },
+      },
+    ],
+    repayments: [],
+  }
+}
+
+test "an event counts from the morning of its date" {
+  events = [requested("2025-01-01", "London", 1000), resigns("2026-01-01")]
+  expect standing_of(events, "2024-12-31").service is :not_yet_posted
+  expect standing_of(events, "2025-01-01").service is :serving(_)
+  expect standing_of(events, "2025-12-31").repayments == []
+  expect standing_of(events, "2026-01-01").service is :separated
+  expect standing_of(events, "2026-01-01").repayments.map(due => due.amount) == [500]
+}
+
+test "a mistake in a planned move is refused before its day comes" {
+  events = [ordered("2025-01-01", "London"), ordered("2030-01-01", "Oslo")]
+  expect standing_of(events, "2026-01-01") fails :bad_event(2, _, :unknown_city("Oslo"))
+}
