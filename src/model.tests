@@ -1,0 +1,307 @@
+// Compares the library with a clerk who lives through a career one day at a time, and calls none of
+// its rules.
+import time { Date }
+import ./history {
+  Change, Dependent, Destination, Employee, Event, Initiator, Money, Posting, Separation,
+}
+import ./leave { Leave }
+import ./policy { Draft, GradeTerms, Policy, WeightedDays }
+import ./relocation { Repayment }
+import ./samples { date }
+import ./standing { CurrentTour, DependentStanding, Rotation, Service, Standing, Whereabouts }
+
+// Terms are short, so that a few steps reach them. Weights and credit are in hundredths.
+table Level | weight: Int | months: Int | credit: Int {
+  easy      | 100         | 4           | 1500
+  fair      | 135         | 2           | 300
+  hard      | 200         | 1           | 0
+}
+
+table Town | first_level: Level {
+  home     | :fair
+  lima     | :easy
+  suva     | :fair
+  dili     | :hard
+}
+
+type Child = ben | cleo
+
+const trip_price = 4550
+const repayment_months = 3
+const credit_months = 2
+
+type Gap = Int where 0 <= it <= 45
+data Regrading { day: u8, town: Town, level: Level }
+data Step { action: Action, then_wait: Gap }
+
+type Action =
+  | post(Town, Initiator, cents: u16)
+  | send(Town)
+  | recall
+  | evacuate(Town)
+  | reopen
+  | arrive(Child)
+  | depart(Child)
+  | separate(Initiator)
+
+type Clerk {
+  regradings: List<Regrading>,
+  today: Date,
+  since: Date,
+  post: Town,
+  bond_cents: Int = 0,
+  duty: Town? = none,
+  haven: Town? = none,
+  has_left: Bool = false,
+  family: List<Child> = [],
+  own_time: Int = 0,
+  child_time: [Int; 2] = [0, 0],
+  bonuses: List<(Date, Int)> = [],
+  repayments: List<Repayment> = [],
+}
+
+const opening = date("2023-12-30")
+
+fn days_after(from: Date, days: Int) -> Date { from.plus_days(days) else panic("a near date") }
+
+fn months_after(from: Date, months: Int) -> Date {
+  from.plus_months(months) else panic("a near date")
+}
+
+fn Clerk.level(self, town: Town, on: Date) -> Level {
+  passed = time.days_between(opening, on)
+  @regradings.last_where(change => change.town == town and change.day <= passed)?.level
+    else town.first_level
+}
+
+fn Clerk.location(self) -> Town { @duty else @haven else @post }
+
+fn Clerk.live_one_day(edit self) {
+  if not @has_left and @location() != :home {
+    weight = @level(@location(), @today).weight
+    @own_time += weight
+    @bonuses.push((@today, weight - 100))
+  }
+
+  if @post != :home {
+    for child in @family { @child_time[Int(child)] += @level(@post, @today).weight }
+  }
+
+  @today = days_after(@today, 1)
+}
+
+fn Clerk.rotation(self) -> Rotation? {
+  if @post == :home { return none }
+  var due = @since
+  while due < months_after(@since, @level(@post, due).months) { due = days_after(due, 1) }
+  Rotation { due, days_left: time.days_between(@today, due) }
+}
+
+fn Clerk.repayable(self) -> Money {
+  var months = repayment_months
+  if @post != :home { months = min(months, @level(@post, @since).months) }
+  end = months_after(@since, months)
+  if @today >= end or (@rotation() is some(rotation) and rotation.days_left <= 0) { return 0 }
+  Money.units(@bond_cents * time.days_between(@today, end) / time.days_between(@since, end))
+}
+
+fn Clerk.close_tour(edit self, initiator: Initiator) {
+  amount = @repayable()
+  if initiator == :employee and amount > 0 {
+    @repayments.push(Repayment { on: @today, post: @post.name, amount })
+  }
+
+  @family = []
+  @duty = none
+  @haven = none
+}
+
+fn Clerk.accepts(self, action: Action) -> Bool {
+  if @has_left { return false }
+  match action {
+    :post(town, _, _) | :send(town) | :evacuate(town) => town != @post
+    :recall => @duty is not none
+    :reopen => @haven is not none
+    :arrive(child) => @haven is none and not @family.has(child)
+    :depart(child) => @family.has(child)
+    :separate(_) => true
+  }
+}
+
+fn Clerk.apply(edit self, action: Action) {
+  match action {
+    :post(town, initiator, cents) => {
+      @close_tour(initiator)
+      @post = town
+      @since = @today
+      @bond_cents = if initiator == :employee { cents } else { 0 }
+    }
+    :send(town) => @duty = town
+    :recall => @duty = none
+    :evacuate(town) => {
+      @haven = town
+      @family = []
+    }
+    :reopen => @haven = none
+    :arrive(child) => @family.push(child)
+    :depart(child) => @family.retain(other => other != child)
+    :separate(initiator) => {
+      @close_tour(initiator)
+      @has_left = true
+    }
+  }
+}
+
+fn leave_for(hundredths: Int) -> Leave {
+  Leave {
+    weighted_days: WeightedDays.units(hundredths),
+    trips_earned: hundredths / trip_price,
+    toward_next_trip: WeightedDays.units(hundredths % trip_price),
+  }
+}
+
+fn Clerk.service(self) -> Service {
+  if @has_left { return :separated }
+  oldest = months_after(@today, -credit_months)
+  credit = @bonuses.sum(((on, bonus)) => if on >= oldest { bonus } else { 0 })
+  :serving(CurrentTour {
+    post: @post.name,
+    since: @since,
+    whereabouts: Whereabouts {
+      city: @location().name,
+      grade: @level(@location(), @today).name,
+      reason: if @duty is not none {
+        :temporary_duty
+      } else if @haven is not none {
+        :evacuation
+      } else {
+        :posting
+      },
+    },
+    rotation: @rotation(),
+    repayable: @repayable(),
+    hardship_credit: WeightedDays.units(credit),
+    may_request: Level.all.filter(level => level.credit <= credit).map(level => level.name),
+  })
+}
+
+fn Clerk.standing(self) -> Standing {
+  Standing {
+    name: "Ana",
+    on: @today,
+    service: @service(),
+    leave: leave_for(@own_time),
+    dependents: Child.all.map(child => DependentStanding {
+      name: child.name,
+      is_at_post: @family.has(child),
+      leave: leave_for(@child_time[Int(child)]),
+    }),
+    repayments: @repayments,
+  }
+}
+
+fn policy_for(regradings: [Regrading]) -> Policy {
+  var draft = Draft {
+    home: "home",
+    weighted_days_per_trip: WeightedDays.units(trip_price),
+    repayment_months,
+    credit_months,
+    grades: Map(),
+    cities: Map(),
+  }
+
+  for level in Level.all {
+    draft.grades[level.name] = GradeTerms {
+      weight: WeightedDays.units(level.weight),
+      tour_months: level.months,
+      credit_to_request: WeightedDays.units(level.credit),
+    }
+  }
+
+  for change in Town.all.map(town => Regrading { day: 0, town, level: town.first_level })
+      + regradings {
+    edit gradings = draft.cities.get_or_insert(change.town.name, Map())
+    gradings[days_after(opening, change.day)] = change.level.name
+  }
+
+  Policy(draft)
+}
+
+fn Action.change(self) -> Change {
+  match self {
+    :post(town, initiator, cents) =>
+      :posting(Posting { city: town.name, initiator, cost: Money.units(cents) })
+    :send(town) => :temporary_duty(Destination { city: town.name })
+    :recall => :temporary_duty_end
+    :evacuate(town) => :evacuation(Destination { city: town.name })
+    :reopen => :evacuation_end
+    :arrive(child) => :arrival(Dependent { name: child.name })
+    :depart(child) => :departure(Dependent { name: child.name })
+    :separate(initiator) => :separation(Separation { initiator })
+  }
+}
+
+fn ana(take events: List<Event>) -> Employee {
+  Employee { name: "Ana", dependents: ["ben", "cleo"], events }
+}
+
+// Checks that both refuse the same steps, and agree on the standing on every day. The library is
+// given the whole history, so this also shows that later events don't change an earlier standing.
+fn compare(first_post: Town, steps: [Step], regradings: [Regrading]) {
+  policy = policy_for(regradings)
+  var clerk = Clerk {
+    regradings: regradings.sorted_by(change => change.day),
+    today: opening,
+    since: opening,
+    post: first_post,
+    bond_cents: 50_000,
+  }
+
+  var events: List<Event> = [Event(opening, Action.post(first_post, :employee, 50_000).change())]
+  var expected = List<Standing>()
+  for step in steps {
+    event = Event(clerk.today, step.action.change())
+    if clerk.accepts(step.action) {
+      clerk.apply(step.action)
+      events.push(event)
+    } else {
+      expect Standing(policy, ana(events + [event]), opening) fails :bad_event(_, _, _)
+    }
+
+    for _ in 0..step.then_wait {
+      expected.push(clerk.standing())
+      clerk.live_one_day()
+    }
+  }
+
+  expected.push(clerk.standing())
+  employee = ana(events)
+  for wanted in expected { expect Standing(policy, employee, wanted.on) == wanted }
+}
+
+test "the library agrees with the clerk" (
+  first_post: Town,
+  steps: List<Step>,
+  regradings: List<Regrading>,
+) {
+  set_time_limit(120s)
+  compare(first_post, steps, regradings)
+}
+
+test "they agree on every run of three events" {
+  set_time_limit(120s)
+  actions: List<Action> = [
+    :post(:dili, :employee, 999),
+    :post(:home, :employer, 999),
+    :send(:dili),
+    :recall,
+    :evacuate(:home),
+    :reopen,
+    :arrive(:ben),
+    :depart(:ben),
+    :separate(:employee),
+  ]
+  then_wait = each(0, 20)
+  steps = [each(actions), each(actions), each(actions)].map(action => Step { action, then_wait })
+  compare(:suva, steps, [Regrading { day: 35, town: :suva, level: :hard }])
+}
