@@ -12,6 +12,11 @@ pub data Stretch { period: Period, place: Place, grade: Grade }
 // The part of each day's weight that a total leaves out.
 pub type Baseline = WeightedDays where 0 <= it <= 1
 
+// Days at home earn nothing, whatever its grade.
+pub fn Stretch.weighted_days(self, above: Baseline = 0) -> WeightedDays {
+  if @place.city.is_home { 0 } else { (@grade.terms.weight - above) * @period.days() }
+}
+
 // The member's days within a period, in order.
 pub fn stretches(career: Career, member: Member, period: Period) -> List<Stretch> {
   claim counts_each_day_once(result, career, member, period)
@@ -65,9 +70,7 @@ pub fn weighted_days(
     invariant total >= 0
     invariant total.units == served[..at].sum(done => stretch_worth(done, above, period.until))
 
-    if not stretch.place.city.is_home {
-      total += (stretch.grade.terms.weight - above) * stretch.period.days()
-    }
+    total += stretch.weighted_days(above)
   }
 
   proof adds_up_by_day(served, career, member, period, above, period.until)

@@ -9,10 +9,12 @@ import ./history { Employee }
 import ./policy { Policy }
 import ./report
 import ./standing { Standing }
+import ./statement { Statement }
 
 // Works out home leave, rotation dates and relocation costs for overseas staff.
 type Command =
   | standing(Query)  // say where each employee stands
+  | days(Query)      // list the post and grade that each day belongs to
 
 data Query {
   policy: cli.File,  // the grades, cities and terms, in JSON
@@ -59,6 +61,10 @@ fn run(command: Command) -> Text {
     :standing(query) => report_staff(query, (terms, employee) => {
       found = Standing(terms, employee, query.on)
       if query.as_json { json.encode(found) + "\n" } else { report.of_standing(found) }
+    })
+    :days(query) => report_staff(query, (terms, employee) => {
+      found = Statement(terms, employee, query.on)
+      if query.as_json { json.encode(found) + "\n" } else { report.of_statement(found) }
     })
   }
 }

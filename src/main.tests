@@ -38,6 +38,24 @@ test "the demo's standings" with scenarios {
   })
 }
 
+test "the demo's days, which another member's arrival doesn't split" with scenarios {
+  stdout = """
+    Who        From        Through     City     Why      Grade  Days  Weighted
+    Mere Tane  2022-02-01  2024-08-31  London   at post  A       943    943.00
+    Mere Tane  2024-09-01  2024-12-31  Jakarta  at post  B       122    152.50
+      Sam      2022-02-01  2024-08-31  London   at post  A       943    943.00
+      Sam      2024-09-01  2024-12-31  Jakarta  at post  B       122    152.50
+      Aroha    2024-12-15  2024-12-31  Jakarta  at post  B        17     21.25
+
+    Who       From     Through  City  Why  Grade  Days  Weighted
+    Tom Reid  no days
+
+    """
+  with_demo(() => {
+    expect run_command("days p s --on 2025-01-01") == CommandResult { stdout }
+  })
+}
+
 test "--json prints a line for each employee" with scenarios {
   with_demo(() => {
     output = run_command("standing p s --on 2026-03-01 --json").stdout

@@ -3,6 +3,7 @@ import unicode
 import ./assignment { Reason }
 import ./leave { Leave }
 import ./standing { CurrentTour, Rotation, Standing }
+import ./statement { Statement, Stay }
 
 // Every name goes through `format_table`, which makes control characters harmless.
 pub fn of_standing(found: Standing) -> Text {
@@ -51,4 +52,35 @@ fn describe_rotation(rotation: Rotation?) -> Text {
 
 fn describe_leave(earned: Leave) -> Text {
   "{earned.trips_earned} earned, and {earned.toward_next_trip} weighted days toward the next"
+}
+
+pub fn of_statement(found: Statement) -> Text {
+  var rows: List<List<Text>> = [
+    ["Who", "From", "Through", "City", "Why", "Grade", "Days", "Weighted"],
+  ]
+  rows.append(stay_rows(found.name, found.stays))
+  for dependent in found.dependents {
+    rows.append(stay_rows("  {dependent.name}", dependent.stays))
+  }
+
+  unicode.format_table(rows, [:left, :left, :left, :left, :left, :left, :right, :right])
+}
+
+fn stay_rows(who: Str, stays: [Stay]) -> List<List<Text>> {
+  if stays.is_empty() { return [[who, "no days"]] }
+  var rows = List<List<Text>>()
+  for stay in stays {
+    rows.push([
+      who,
+      "{stay.first}",
+      "{stay.last}",
+      stay.city,
+      describe_reason(stay.reason),
+      stay.grade,
+      "{stay.days}",
+      "{stay.weighted_days}",
+    ])
+  }
+
+  rows
 }

@@ -37,3 +37,5 @@ staff 1 9900 > long.json
 "$PROGRAM" standing policy.json long.json --on 9999-12-31 > out
 test "$(grep -c ' 365242400000000 earned' out)" = 2
 test "$(grep -c '^Fell due' out)" = 9899
+"$PROGRAM" days policy.json long.json --on 9999-12-31 > out
+test "$(grep -c 'at post' out)" = 19800
