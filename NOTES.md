@@ -19,3 +19,43 @@
 5. I never have to repay more than my move cost, and staying longer never raises the amount.
 6. I'm due to rotate on the first day that my tour has reached its limit, and no sooner.
 7. There's always a grade that I may request, and more hardship credit never takes one away.
+
+## Other rules
+Days
+- A standing is as of the morning of its date: that day's events have happened, and the day itself
+  isn't served yet. A day of travel belongs to the destination.
+- Events on one day happen in the order listed.
+- Temporary duty comes before an evacuation while both are on. A second one of either moves the
+  employee on to its city. Record an evacuation of the family alone as departures.
+
+Home trips
+- Each person's time carries over from post to post, and never lapses. Trips taken aren't recorded,
+  so the count is of those earned in the whole career.
+
+Rotation and requests
+- A tour runs in calendar months, through temporary duty and evacuation. A term that would end past
+  the end of a month ends on its last day.
+- A regrading moves the rotation date, even if it's dated after the standing, but never to before
+  the regrading. A rotation that has fallen due stays due.
+- An overdue employee keeps earning at the post.
+- Requests go by the credit on the day of the standing. A posting doesn't spend credit, and a
+  recorded posting is accepted whatever the credit was.
+
+Relocation costs
+- A cost winds down evenly by calendar day, rounded down to the cent. Weights don't apply, so being
+  evacuated to an easier city can't raise it. If the tour's limit on its first day is shorter than
+  the repayment term, the cost winds down over that.
+- Resigning, or moving at one's own request, makes the rest due. An ordered posting or a dismissal
+  cancels it for good. A requested move to the home city is repayable like any other.
+- Payments aren't recorded, so what has fallen due stays listed. All amounts are in one currency.
+
+Refusals
+- Events after the day of the standing are checked, and don't otherwise count.
+- A history begins with a posting, and nothing follows a separation. Someone who's rehired gets a
+  second record, so two records may have the same name. Two dependents of one employee may not.
+- An event is refused if it names an unlisted dependent, a city that has no grade on that day, or
+  the city of the current post; if it ends something that isn't going on; or if a dependent arrives
+  twice, or at an evacuated post. Names must match exactly, and unknown fields are refused.
+- If any history is refused, the command names the first fault in each, and reports on nobody.
+- So that every total and date can be written, a weight is 1 to 1,000,000, a term is at most 1,200
+  months, and events come before the year 9900. Weights, credit and money have two decimal places.
