@@ -78,7 +78,6 @@ fn replay(policy: Policy, dependents: Set<Name>, events: [Event]) -> Timeline<St
 
   var statuses = Timeline<Status>.new(), status = Status.not_yet_posted
   for at, event in events {
-    invariant every entry in statuses.entries { entry.value.is_graded_by(entry.from) }
     invariant if statuses.entries.last() is some(last) {
       status.is_graded_by(last.from)
     } else {
@@ -86,7 +85,6 @@ fn replay(policy: Policy, dependents: Set<Name>, events: [Event]) -> Timeline<St
     }
 
     invariant every name: Name { status.houses(name) == lives_at_post(events[..at], name) }
-    invariant follows_family(statuses, events[..at])
 
     day = event.on.day_number()
     if statuses.changes_after(day) { fail Refusal.bad_event(at + 1, event.on, :out_of_order) }

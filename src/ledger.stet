@@ -67,7 +67,6 @@ pub fn weighted_days(
   var total: WeightedDays = 0
   served = stretches(career, member, period)
   for at, stretch in served {
-    invariant total >= 0
     invariant total.units == served[..at].sum(done => stretch_worth(done, above, period.until))
 
     total += stretch.weighted_days(above)

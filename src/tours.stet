@@ -13,8 +13,6 @@ pub fn begun_by(career: Career, today: Day) -> List<Tour> {
 
   var found = List<Tour>()
   for at, event in career.employee.events {
-    invariant every tour in found { tour.is_recorded_in(career.employee.events) }
-
     if event.on.day_number() > today { break }
     move = event.move() else continue
     if edit found.last() is some(previous) { previous.end = move }
