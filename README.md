@@ -83,7 +83,8 @@ in date order. An event has a date, `on`, and a `type`.
 ## What's only tested
 
 A model that lives through a career a day at a time checks whole standings, on generated histories.
-That covers which city an event sends the employee to, which move ends which tour, the exact amount
-to repay, which days are recent enough for credit, and putting the proved figures into a standing.
+That covers loading each city's grades from the policy, which city an event sends someone to, which
+move ends which tour, the exact amount to repay, which days are recent enough for credit, and putting
+the proved figures into a standing.
 It and the examples check which histories are refused. Examples cover reading the files, the rows
 of `days` and the printed reports. Overflow and indexes that aren't proved safe are checked at run time.

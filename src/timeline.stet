@@ -37,6 +37,11 @@ pub fn Timeline.changes_by(self, day: Day) -> Int {
 // The value that the latest change on or before `day` gave.
 pub fn Timeline.on(self, day: Day) -> T? {
   claim (result is not none) == @has_begun(day)
+  claim every at, entry in @entries {
+    if entry.from <= day and (at + 1 == @entries.size or day < @entries[at + 1].from) {
+      identical(result, some(entry.value))
+    }
+  }
 
   count = @changes_by(day)
   if count == 0 { none } else { @entries[count - 1].value }
