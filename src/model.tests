@@ -1,6 +1,7 @@
 // Compares the library with a clerk who lives through a career one day at a time, and calls none of
 // its rules.
 import time { Date }
+import ./assignment { Reason }
 import ./history {
   Change, Dependent, Destination, Employee, Event, Initiator, Money, Posting, Separation,
 }
@@ -9,6 +10,7 @@ import ./policy { Draft, GradeTerms, Policy, WeightedDays }
 import ./relocation { Repayment }
 import ./samples { date }
 import ./standing { CurrentTour, DependentStanding, Rotation, Service, Standing, Whereabouts }
+import ./statement { DependentStays, Statement, Stay }
 
 // Terms are short, so that a few steps reach them. Weights and credit are in hundredths.
 table Level | weight: Int | months: Int | credit: Int {
@@ -56,6 +58,8 @@ type Clerk {
   family: List<Child> = [],
   own_time: Int = 0,
   child_time: [Int; 2] = [0, 0],
+  own_stays: List<Stay> = [],
+  child_stays: [List<Stay>; 2] = [[], []],
   bonuses: List<(Date, Int)> = [],
   repayments: List<Repayment> = [],
 }
@@ -76,7 +80,48 @@ fn Clerk.level(self, town: Town, on: Date) -> Level {
 
 fn Clerk.location(self) -> Town { @duty else @haven else @post }
 
+fn Clerk.reason(self) -> Reason {
+  if @duty is not none {
+    :temporary_duty
+  } else if @haven is not none {
+    :evacuation
+  } else {
+    :posting
+  }
+}
+
+fn Clerk.today_in(self, town: Town, reason: Reason) -> Stay {
+  level = @level(town, @today)
+  Stay {
+    first: @today,
+    last: @today,
+    days: 1,
+    city: town.name,
+    reason,
+    grade: level.name,
+    weighted_days: WeightedDays.units(if town == :home { 0 } else { level.weight }),
+  }
+}
+
+// A day goes on yesterday's row if it's just like yesterday.
+fn write_down(edit stays: List<Stay>, take day: Stay) {
+  if edit stays.last() is some(row)
+      and days_after(row.last, 1) == day.first
+      and (row.city, row.reason, row.grade) == (day.city, day.reason, day.grade) {
+    row.last = day.last
+    row.days += 1
+    row.weighted_days += day.weighted_days
+  } else {
+    stays.push(day)
+  }
+}
+
 fn Clerk.live_one_day(edit self) {
+  own_day = @today_in(@location(), @reason())
+  day_at_post = @today_in(@post, :posting)
+  if not @has_left { write_down(edit @own_stays, own_day) }
+  for child in @family { write_down(edit @child_stays[Int(child)], day_at_post) }
+
   if not @has_left and @location() != :home {
     weight = @level(@location(), @today).weight
     @own_time += weight
@@ -170,13 +215,7 @@ fn Clerk.service(self) -> Service {
     whereabouts: Whereabouts {
       city: @location().name,
       grade: @level(@location(), @today).name,
-      reason: if @duty is not none {
-        :temporary_duty
-      } else if @haven is not none {
-        :evacuation
-      } else {
-        :posting
-      },
+      reason: @reason(),
     },
     rotation: @rotation(),
     repayable: @repayable(),
@@ -197,6 +236,17 @@ fn Clerk.standing(self) -> Standing {
       leave: leave_for(@child_time[Int(child)]),
     }),
     repayments: @repayments,
+  }
+}
+
+fn Clerk.statement(self) -> Statement {
+  Statement {
+    name: "Ana",
+    stays: @own_stays,
+    dependents: Child.all.map(child => DependentStays {
+      name: child.name,
+      stays: @child_stays[Int(child)],
+    }),
   }
 }
 
@@ -245,8 +295,9 @@ fn ana(take events: List<Event>) -> Employee {
   Employee { name: "Ana", dependents: ["ben", "cleo"], events }
 }
 
-// Checks that both refuse the same steps, and agree on the standing on every day. The library is
-// given the whole history, so this also shows that later events don't change an earlier standing.
+// Checks that both refuse the same steps, and agree on the standing and the statement on every day.
+// The library is given the whole history, so this also shows that later events don't change an
+// earlier answer.
 fn compare(first_post: Town, steps: [Step], regradings: [Regrading]) {
   policy = policy_for(regradings)
   var clerk = Clerk {
@@ -258,25 +309,30 @@ fn compare(first_post: Town, steps: [Step], regradings: [Regrading]) {
   }
 
   var events: List<Event> = [Event(opening, Action.post(first_post, :employee, 50_000).change())]
-  var expected = List<Standing>()
+  var expected = List<(Standing, Statement)>()
   for step in steps {
     event = Event(clerk.today, step.action.change())
     if clerk.accepts(step.action) {
       clerk.apply(step.action)
       events.push(event)
     } else {
-      expect Standing(policy, ana(events + [event]), opening) fails :bad_event(_, _, _)
+      mistaken = ana(events + [event])
+      expect Standing(policy, mistaken, opening) fails :bad_event(_, _, _)
+      expect Statement(policy, mistaken, opening) fails :bad_event(_, _, _)
     }
 
     for _ in 0..step.then_wait {
-      expected.push(clerk.standing())
+      expected.push((clerk.standing(), clerk.statement()))
       clerk.live_one_day()
     }
   }
 
-  expected.push(clerk.standing())
+  expected.push((clerk.standing(), clerk.statement()))
   employee = ana(events)
-  for wanted in expected { expect Standing(policy, employee, wanted.on) == wanted }
+  for (totals, rows) in expected {
+    expect Standing(policy, employee, totals.on) == totals
+    expect Statement(policy, employee, totals.on) == rows
+  }
 }
 
 test "the library agrees with the clerk" (
