@@ -24,8 +24,9 @@ rotate, which grades of post they may request next, and the relocation costs sti
       Sam (at post)  2 earned, and 483.25 weighted days toward the next
       Aroha (away)   0 earned, and 322.50 weighted days toward the next
 
-With `--json`, either prints a line of JSON for each employee. The exit code is 1 if the policy or a
-history is refused, 2 for a bad option or an unreadable file, and 3 if output was lost.
+With `--json`, either prints a line of JSON for each employee, which has no `rotation` for a
+posting at home. The exit code is 1 if the policy or a history is refused, 2 for a bad option or an
+unreadable file, and 3 if output was lost. If the reader of a pipe stops early, SIGPIPE ends it.
 
 ## The library
 

@@ -56,14 +56,85 @@ test "the demo's days, which another member's arrival doesn't split" with scenar
   })
 }
 
-test "--json prints a line for each employee" with scenarios {
+test "the demo's days away from the post say why" with scenarios {
   with_demo(() => {
-    output = run_command("standing p s --on 2026-03-01 --json").stdout
-    expect output.lines().size == 2
-    expect output.lines()[1]
-      == `{"name":"Tom Reid","on":"2026-03-01","service":{"status":"separated"},`
-        + `"leave":{"weighted_days":456.25,"trips_earned":0,"toward_next_trip":456.25},`
-        + `"dependents":[],"repayments":[{"on":"2026-01-01","post":"São Paulo","amount":6000.00}]}`
+    rows = run_command("days p s --on 2026-03-01").stdout.lines()
+    expect rows[3]
+      == "Mere Tane  2025-03-01  2025-04-14  Port Moresby  temporary duty  D        45     90.00"
+    expect rows[6]
+      == "Mere Tane  2025-09-10  2025-10-31  Singapore     evacuated       A        52     52.00"
+  })
+}
+
+test "--json prints a line for each employee" with scenarios {
+  serving = `{"name":"Mere Tane","on":"2026-03-01",`
+    + `"service":{"status":"serving","post":"Jakarta","since":"2024-09-01",`
+    + `"whereabouts":{"city":"Jakarta","grade":"C","reason":"posting"},`
+    + `"rotation":{"due":"2027-03-01","days_left":365},"repayable":4600.00,`
+    + `"hardship_credit":205.00,"may_request":["B","C","D"]},`
+    + `"leave":{"weighted_days":1694.00,"trips_earned":3,"toward_next_trip":74.00},`
+    + `"dependents":[{"name":"Sam","is_at_post":true,`
+    + `"leave":{"weighted_days":1563.25,"trips_earned":2,"toward_next_trip":483.25}},`
+    + `{"name":"Aroha","is_at_post":false,`
+    + `"leave":{"weighted_days":322.50,"trips_earned":0,"toward_next_trip":322.50}}],`
+    + `"repayments":[]}`
+  separated = `{"name":"Tom Reid","on":"2026-03-01","service":{"status":"separated"},`
+    + `"leave":{"weighted_days":456.25,"trips_earned":0,"toward_next_trip":456.25},`
+    + `"dependents":[],"repayments":[{"on":"2026-01-01","post":"São Paulo","amount":6000.00}]}`
+  with_demo(() => {
+    expect run_command("standing p s --on 2026-03-01 --json")
+      == CommandResult { stdout: "{serving}\n{separated}\n" }
+  })
+}
+
+test "the JSON before a first posting, and at home" with scenarios {
+  (on, service) = each(
+    ("2024-12-31", `{"status":"not_yet_posted"}`),
+    (
+      "2025-01-01",
+      `{"status":"serving","post":"Wellington","since":"2025-01-01",`
+        + `"whereabouts":{"city":"Wellington","grade":"A","reason":"posting"},`
+        + `"repayable":12000.00,"hardship_credit":0.00,"may_request":["C","D"]}`,
+    ),
+  )
+  with_demo(() => {
+    write_file("s", demo_staff.replace("São Paulo", "Wellington"))
+    expect run_command("standing p s --on {on} --json").stdout.lines()[1]
+      == `{"name":"Tom Reid","on":"`
+        + on
+        + `","service":`
+        + service
+        + `,"leave":{"weighted_days":0.00,"trips_earned":0,"toward_next_trip":0.00},`
+        + `"dependents":[],"repayments":[]}`
+  })
+}
+
+test "the JSON of days" with scenarios {
+  staff = """
+    [\{ "name": "Ana", "dependents": ["Ben", "Cleo"], "events": [
+      \{ "on": "2025-01-01", "type": "posting", "city": "Jakarta", "initiator": "employer" },
+      \{ "on": "2025-01-02", "type": "arrival", "name": "Ben" },
+      \{ "on": "2025-01-03", "type": "temporary_duty", "city": "Port Moresby" },
+      \{ "on": "2025-01-06", "type": "temporary_duty_end" },
+      \{ "on": "2025-01-06", "type": "evacuation", "city": "Wellington" }
+    ] }, \{ "name": "Dev", "events": [] }]
+    """
+  ana = `{"name":"Ana","stays":[`
+    + `{"first":"2025-01-01","last":"2025-01-02","days":2,`
+    + `"city":"Jakarta","reason":"posting","grade":"B","weighted_days":2.50},`
+    + `{"first":"2025-01-03","last":"2025-01-05","days":3,`
+    + `"city":"Port Moresby","reason":"temporary_duty","grade":"D","weighted_days":6.00},`
+    + `{"first":"2025-01-06","last":"2025-01-06","days":1,`
+    + `"city":"Wellington","reason":"evacuation","grade":"A","weighted_days":0.00}],`
+    + `"dependents":[{"name":"Ben","stays":[`
+    + `{"first":"2025-01-02","last":"2025-01-05","days":4,`
+    + `"city":"Jakarta","reason":"posting","grade":"B","weighted_days":5.00}]},`
+    + `{"name":"Cleo","stays":[]}]}`
+  dev = `{"name":"Dev","stays":[],"dependents":[]}`
+  with_demo(() => {
+    write_file("s", staff)
+    expect run_command("days p s --on 2025-01-07 --json")
+      == CommandResult { stdout: "{ana}\n{dev}\n" }
   })
 }
 
@@ -76,6 +147,42 @@ test "every refused history is named, and nothing is reported" with scenarios {
   with_demo(() => {
     write_file("s", demo_staff.replace("Jakarta", "Oslo").replace("2026-01-01", "2016-01-01"))
     expect run_command("standing p s --on 2026-03-01") == CommandResult { exit_code: 1, stderr }
+  })
+}
+
+test "one refused history holds back the good ones, in every report" with scenarios {
+  command = "{each("standing", "days")} p s --on 2026-03-01{each("", " --json")}"
+  stderr = "postings: employee 1, Mere Tane: Sam is listed twice as a dependent\n"
+  with_demo(() => {
+    write_file("s", demo_staff.replace(`["Sam", `, `["Sam", "Sam", `))
+    expect run_command(command) == CommandResult { exit_code: 1, stderr }
+  })
+}
+
+// A default for any of these would decide who pays, or how much.
+test "a move with no initiator, or with an unclear cost, is refused" with scenarios {
+  (before, after, why) = each(
+    (`"initiator": "employer", `, "", `"[0].events[0].initiator": is needed`),
+    (
+      `"separation", "initiator": "employee"`,
+      `"separation"`,
+      `"[1].events[1].initiator": is needed`,
+    ),
+    (
+      `"cost": 12000`,
+      `"costs": 12000`,
+      `"[1].events[0]": line 22: costs isn't allowed here. Did you mean cost?`,
+    ),
+    (
+      `"cost": 12000`,
+      `"cost": 12000.001`,
+      `"[1].events[0].cost": must have at most 2 digits after the point`,
+    ),
+  )
+  with_demo(() => {
+    write_file("s", demo_staff.replace(before, after))
+    expect run_command("standing p s --on 2026-03-01")
+      == CommandResult { exit_code: 1, stderr: "postings: staff: {why}\n" }
   })
 }
 

@@ -26,6 +26,13 @@ test "a policy whose parts disagree is refused" {
   expect Policy(draft) fails Problem.no_open_grade
 }
 
+test "a refusal names what's wrong" {
+  expect "{Problem.unknown_grade("Lima", "E")}"
+    == "Lima has the grade E, which isn't among the grades"
+  expect "{Problem.no_open_grade}"
+    == "every grade takes credit, so a new employee could request none"
+}
+
 test "a value out of range, a repeated name and a misspelled field are refused" {
   (before, after) = each(
     ("540", "0"),
