@@ -12,6 +12,7 @@ pub data Repayment { on: Date, post: Name, amount: Money }
 pub fn repayable(tour: Tour, day: Day, repayment_months: Months) -> Money {
   require day >= tour.start.on.day_number()
 
+  claim result.units == cents_owed(tour, day, repayment_months)
   claim 0 <= result <= tour.cost
   claim if tour.start.initiator is :employer { result == 0 }
 
@@ -44,6 +45,8 @@ pub proof fn staying_never_costs_more(tour: Tour, day: Day, later: Day, months: 
 
 // What the end of a tour made due, if anything.
 pub fn repayment(tour: Tour, repayment_months: Months) -> Repayment? {
+  claim (result is not none) == (cents_due(tour, repayment_months) > 0)
+  claim if result is some(due) { is_bill_for(due, tour, repayment_months) }
   claim if result is some(due) {
     tour.start.initiator is :employee
       and tour.end is some(end)
@@ -56,4 +59,41 @@ pub fn repayment(tour: Tour, repayment_months: Months) -> Repayment? {
   if end.initiator is :employer { return none }
   amount = repayable(tour, end.on.day_number(), repayment_months)
   if amount == 0 { none } else { Repayment { on: end.on, post: tour.post.name, amount } }
+}
+
+// What leaving on `day` costs. A requested move's cost falls evenly to nothing over the repayment
+// term, or over the tour's first limit if that's shorter. A rotation that's due ends the duty.
+pub spec fn cents_owed(tour: Tour, day: Day, repayment_months: Months) -> Int {
+  start = tour.start.on.day_number()
+  is_released =
+    tour.start.initiator is :employer or (tour.rotation_day() is some(due) and due <= day)
+  months = if not tour.post.is_home and tour.post.grades.on(start) is some(grade) {
+    min(repayment_months, grade.terms.tour_months)
+  } else {
+    repayment_months
+  }
+
+  end_date = tour.start.on.plus_months(months) else return 0
+  end = end_date.day_number()
+  if is_released or not start <= day < end {
+    0
+  } else {
+    tour.cost.units * (end - day) / (end - start)
+  }
+}
+
+// Only an end that the employee chose makes anything due.
+pub spec fn cents_due(tour: Tour, repayment_months: Months) -> Int {
+  if tour.end is some(end) and end.initiator is :employee {
+    cents_owed(tour, end.on.day_number(), repayment_months)
+  } else {
+    0
+  }
+}
+
+pub spec fn is_bill_for(due: Repayment, tour: Tour, repayment_months: Months) -> Bool {
+  tour.end is some(end)
+    and due.on == end.on
+    and due.post == tour.post.name
+    and due.amount.units == cents_due(tour, repayment_months)
 }

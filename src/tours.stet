@@ -36,12 +36,7 @@ pub fn Tour.first_limit(self) -> Months? {
 // The first day on which the tour has reached its limit. A tour at home has no limit.
 pub fn Tour.rotation_day(self) -> Day? {
   claim (result is none) == @post.is_home
-  claim if result is some(due) { due >= @start.on.day_number() and @is_at_limit(due) }
-  claim if result is some(due) {
-    every day: Day {
-      if @start.on.day_number() <= day < due { not @is_at_limit(day) }
-    }
-  }
+  claim if result is some(due) { @falls_due_on(due) }
 
   if @post.is_home { return none }
   spans = @post.grades.spans(Period { from: @start.on.day_number(), until: calendar.last_day })
@@ -55,10 +50,17 @@ pub fn Tour.rotation_day(self) -> Day? {
 }
 
 // Whether the tour has lasted as long as the post's grade on `day` allows.
-spec fn Tour.is_at_limit(self, day: Day) -> Bool {
+pub spec fn Tour.is_at_limit(self, day: Day) -> Bool {
   @post.grades.on(day) is some(grade)
     and @start.on.plus_months(grade.terms.tour_months) is some(limit)
     and limit.day_number() <= day
+}
+
+// Whether `due` is the first day that the tour is at its limit.
+pub spec fn Tour.falls_due_on(self, due: Day) -> Bool {
+  @start.on.day_number() <= due and @is_at_limit(due) and every day: Day {
+    if @start.on.day_number() <= day < due { not @is_at_limit(day) }
+  }
 }
 
 pub spec fn Tour.is_recorded_in(self, events: [Event]) -> Bool {
