@@ -1,8 +1,10 @@
 // What the personnel team decides: the grades, each city's grade over time, and the terms of
 // service.
+part proofs/policy
+
 import json { Json }
 import time { Date }
-import ./calendar { Months }
+import ./calendar { Day, Months }
 import ./timeline { Timeline }
 
 pub type Name = Text where not it.is_blank(), "can't be blank"
@@ -39,6 +41,7 @@ pub type Policy {
   cities: Map<Name, Frozen<City>>,
 }
   claim @grades.any(grade => grade.terms.credit_to_request == 0)
+  claim every name, city in @cities { city.name == name }
 
 pub type Problem = unknown_home(Text) | unknown_grade(city: Text, grade: Text) | no_open_grade
 
@@ -53,6 +56,18 @@ Problem is Shown {
 }
 
 pub fn Policy.new(draft: Draft) -> Policy {
+  claim succeeds == draft.is_consistent()
+  claim if succeeds { draft.has_terms_of(result) }
+  claim if succeeds {
+    every name: Name {
+      if result.city(name) is some(city) {
+        draft.describes(name, city)
+      } else {
+        not draft.cities.has(name)
+      }
+    }
+  }
+
   if not draft.cities.has(draft.home) { fail Problem.unknown_home(draft.home) }
 
   grades = draft.grades.map((name, terms) => Grade { name, terms })
@@ -71,15 +86,87 @@ pub fn Policy.new(draft: Draft) -> Policy {
 }
 
 fn Draft.city(self, name: Name, gradings: Map<Date, Name>) -> City {
+  claim succeeds == @knows_grades_of(gradings)
+  claim if succeeds { result.name == name and result.is_home == (name == @home) }
+  claim if succeeds { @is_graded_as(result.grades, gradings) }
+
   var grades = Timeline<Grade>.new()
-  for grading in gradings.entry_list().sorted_by(each_grading => each_grading.key) {
+  in_order = gradings.entry_list().sorted_by(grading => grading.key)
+  for at, grading in in_order {
+    invariant grades.entries.size == at
+    invariant every done in 0..at {
+      grades.entries[done].from == in_order[done].key.day_number()
+        and grades.entries[done].value.name == in_order[done].value
+        and @grades.get(in_order[done].value) == grades.entries[done].value.terms
+    }
+
     terms = @grades.get(grading.value) else fail Problem.unknown_grade(name, grading.value)
     grades.change(grading.key.day_number(), Grade { name: grading.value, terms })
   }
 
+  prove every grading in in_order { gradings.entry_list().has(grading) }
+  prove every grading in gradings.entry_list() { in_order.has(grading) }
+  prove every from, _ in gradings {
+    any entry in grades.entries { entry.from == from.day_number() }
+  }
+
+  prove every entry in grades.entries {
+    @grades.get(entry.value.name) == entry.value.terms and any from, grade in gradings {
+      grade == entry.value.name and entry.from == from.day_number()
+    }
+  }
+
+  proof lists_gradings(self, grades, gradings)
   City { name, is_home: name == @home, grades }
 }
 
 pub fn Policy.from_json(source: [u8]) -> Policy { Policy(json.decode_strict<Draft>(source)) }
 
-pub fn Policy.city(self, name: Name) -> Frozen<City>? { @cities.get(name) }
+pub fn Policy.city(self, name: Name) -> Frozen<City>? {
+  claim if result is some(city) { city.name == name }
+
+  @cities.get(name)
+}
+
+spec fn Draft.is_consistent(self) -> Bool {
+  @cities.has(@home)
+    and (any _, terms in @grades { terms.credit_to_request == 0 })
+    and every _, gradings in @cities { @knows_grades_of(gradings) }
+}
+
+spec fn Draft.knows_grades_of(self, gradings: Map<Date, Name>) -> Bool {
+  every _, grade in gradings { @grades.has(grade) }
+}
+
+spec fn Draft.has_terms_of(self, policy: Policy) -> Bool {
+  policy.weighted_days_per_trip == @weighted_days_per_trip
+    and policy.repayment_months == @repayment_months
+    and policy.credit_months == @credit_months
+    and policy.grades.size == @grades.size
+    and every at, written in @grades.entry_list() {
+      policy.grades[at].name == written.key and policy.grades[at].terms == written.value
+    }
+}
+
+spec fn Draft.describes(self, name: Name, city: City) -> Bool {
+  @cities.get(name) is some(gradings)
+    and city.is_home == (name == @home)
+    and @is_graded_as(city.grades, gradings)
+}
+
+// Each day has the grade of the latest grading on or before it, and none before the first.
+spec fn Draft.is_graded_as(self, grades: Timeline<Grade>, gradings: Map<Date, Name>) -> Bool {
+  every day: Day {
+    if grades.on(day) is some(grade) {
+      @grades.get(grade.name) == grade.terms
+        and any from, name in gradings { name == grade.name and is_latest_by(day, from, gradings) }
+    } else {
+      every from, _ in gradings { day < from.day_number() }
+    }
+  }
+}
+
+spec fn is_latest_by(day: Day, from: Date, gradings: Map<Date, Name>) -> Bool {
+  from.day_number() <= day
+    and every other, _ in gradings { not from.day_number() < other.day_number() <= day }
+}
