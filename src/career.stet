@@ -1,17 +1,28 @@
 // Folds an employee's events into where each member of the family was on each day.
+part proofs/career
+
 import time { Date }
 import ./assignment { Assignment, Conflict, Member, Place }
 import ./calendar { Day }
 import ./history { Change, Employee, Event }
 import ./policy { City, Name, Policy }
+import ./record { Record }
 import ./timeline { Timeline }
 
 pub type Status = not_yet_posted | serving(Assignment) | separated
 
 // A history that has been checked against a policy.
-pub type Career { pub readonly employee: Employee, pub readonly statuses: Timeline<Status> }
+pub type Career {
+  pub readonly employee: Employee,
+  pub readonly statuses: Timeline<Status>,
+  policy: ProofOnly<Policy>,
+}
   // Nobody is ever in a city that has no grade yet.
   claim every entry in @statuses.entries { entry.value.is_graded_by(entry.from) }
+  claim follows_events(@statuses, @policy, @employee.events)
+  claim record.is_one_service(@employee.events)
+
+pub spec fn Career.record(self) -> Record { Record { policy: @policy, events: @employee.events } }
 
 pub type Problem =
   | unknown_city(Text)
@@ -49,19 +60,32 @@ Refusal is Shown {
 }
 
 pub fn Career.new(policy: Policy, take employee: Employee) -> Career {
-  claim if succeeds { follows_family(result.statuses, (old employee).events) }
+  claim if succeeds {
+    identical(result.record(), Record { policy, events: (old employee).events })
+  }
 
   var dependents = Set<Name>()
   for name in employee.dependents {
     if not dependents.add(name) { fail Refusal.repeated_dependent(name) }
   }
 
-  Career { statuses: replay(policy, dependents, employee.events), employee }
+  Career {
+    statuses: replay(policy, dependents, employee.events),
+    employee,
+    policy: proof_only(policy),
+  }
 }
 
 // The place that a member's day belongs to. There's none outside the employee's service, or for a
 // dependent who doesn't live at the post.
 pub fn Career.place_on(self, member: Member, day: Day) -> Place? {
+  claim identical(result, @record().place(member, day))
+
+  // No day of service is left without a place, and no other day has one.
+  claim if member is :employee { (result is not none) == @record().is_in_service(day) }
+
+  proof status_on(self, day)
+  proof serving_on(self, day)
   (try @statuses.on(day)).place_of(member)
 }
 
@@ -74,7 +98,9 @@ fn replay(policy: Policy, dependents: Set<Name>, events: [Event]) -> Timeline<St
     every entry in result.entries { entry.value.is_graded_by(entry.from) }
   }
 
-  claim if succeeds { follows_family(result, events) }
+  claim if succeeds {
+    follows_events(result, policy, events) and record.is_one_service(events)
+  }
 
   var statuses = Timeline<Status>.new(), status = Status.not_yet_posted
   for at, event in events {
@@ -84,7 +110,12 @@ fn replay(policy: Policy, dependents: Set<Name>, events: [Event]) -> Timeline<St
       status is :not_yet_posted
     }
 
-    invariant every name: Name { status.houses(name) == lives_at_post(events[..at], name) }
+    invariant status.follows(policy, events[..at])
+    invariant record.is_one_service(events[..at])
+    invariant statuses.entries.size == at
+    invariant every done, entry in statuses.entries {
+      entry.from == events[done].on.day_number() and entry.value.follows(policy, events[..done + 1])
+    }
 
     day = event.on.day_number()
     if statuses.changes_after(day) { fail Refusal.bad_event(at + 1, event.on, :out_of_order) }
@@ -106,12 +137,6 @@ fn replay(policy: Policy, dependents: Set<Name>, events: [Event]) -> Timeline<St
 fn Status.after(take self, event: Event, policy: Policy, dependents: Set<Name>) -> Status {
   claim if succeeds and (old self).is_graded_by(event.on.day_number()) {
     result.is_graded_by(event.on.day_number())
-  }
-
-  claim if succeeds {
-    every name: Name {
-      result.houses(name) == is_at_post_after(event, name, (old self).houses(name))
-    }
   }
 
   day = event.on.day_number()
@@ -152,32 +177,4 @@ fn graded_city(policy: Policy, name: Name, day: Day) -> Frozen<City> {
 
 pub spec fn Status.is_graded_by(self, day: Day) -> Bool {
   if self is :serving(assignment) { assignment.is_graded_by(day) } else { true }
-}
-
-spec fn Status.houses(self, name: Name) -> Bool {
-  self is :serving(assignment) and assignment.family.has(name)
-}
-
-// Only their own arrival brings a dependent to the post.
-spec fn is_at_post_after(event: Event, name: Name, was_at_post: Bool) -> Bool {
-  match event.change.value {
-    :arrival(who) => was_at_post or who.name == name
-    :departure(who) => was_at_post and who.name != name
-    :posting(_) | :evacuation(_) | :separation(_) => false
-    :temporary_duty(_) | :temporary_duty_end | :evacuation_end => was_at_post
-  }
-}
-
-spec fn lives_at_post(events: [Event], name: Name) -> Bool {
-  last = events.last() else return false
-  is_at_post_after(last, name, lives_at_post(events[..events.size - 1], name))
-}
-
-// Each event has a status from its date on, which houses just those who then live at the post.
-spec fn follows_family(statuses: Timeline<Status>, events: [Event]) -> Bool {
-  statuses.entries.size == events.size and every at, entry in statuses.entries {
-    entry.from == events[at].on.day_number() and every name: Name {
-      entry.value.houses(name) == lives_at_post(events[..at + 1], name)
-    }
-  }
 }

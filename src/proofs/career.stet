@@ -1,0 +1,62 @@
+// Why the status that's in force on a day is the one that the events up to that day lead to.
+part of career
+
+// Whether this is where the events in `past` leave the family.
+spec fn Status.follows(self, policy: Policy, past: [Event]) -> Bool {
+  match self {
+    :not_yet_posted => past.is_empty()
+    :separated => past.last() is some(last) and last.change.value is :separation(_)
+    :serving(assignment) => is_named(policy, assignment.post, record.post_after(past))
+      and is_named(policy, assignment.duty, record.duty_after(past))
+      and is_named(policy, assignment.haven, record.haven_after(past))
+      and every name: Name {
+        assignment.family.has(name) == record.lives_at_post(past, name)
+      }
+  }
+}
+
+spec fn is_named(policy: Policy, city: Frozen<City>?, name: Name?) -> Bool {
+  if name is some(known) {
+    city is not none and identical(policy.city(known), city)
+  } else {
+    city is none
+  }
+}
+
+// Each event has a status from its date on.
+spec fn follows_events(statuses: Timeline<Status>, policy: Policy, events: [Event]) -> Bool {
+  opaque
+
+  statuses.entries.size == events.size and every at, entry in statuses.entries {
+    entry.from == events[at].on.day_number() and entry.value.follows(policy, events[..at + 1])
+  }
+}
+
+proof fn happened_first(events: [Event], day: Day, count: Int) {
+  require 0 <= count <= events.size
+  require every at, event in events { (at < count) == (event.on.day_number() <= day) }
+
+  claim identical(events.filter(event => event.on.day_number() <= day), events[..count])
+}
+
+proof fn status_on(career: Career, day: Day) {
+  claim (career.statuses.on(day) else :not_yet_posted).follows(
+    career.policy,
+    career.record().by(day),
+  )
+
+  happened_first(career.employee.events, day, career.statuses.changes_by(day))
+}
+
+proof fn serving_on(career: Career, day: Day) {
+  claim (career.statuses.on(day) is some(:serving(_))) == career.record().is_in_service(day)
+
+  spec events = career.employee.events
+  spec count = career.statuses.changes_by(day)
+  prove every at, event in events { (at < count) == (event.on.day_number() <= day) }
+  if count > 0 {
+    prove identical(career.statuses.on(day), some(career.statuses.entries[count - 1].value))
+    prove career.statuses.entries[count - 1].value.follows(career.policy, events[..count])
+    prove events[0].change.value is :posting(_)
+  }
+}

@@ -1,0 +1,94 @@
+// What a history says about each day, read straight from its events. This is the language of the
+// claims: none of it runs, and it shares no rule with the code that folds the events.
+import ./assignment { Member, Place, Reason }
+import ./calendar { Day }
+import ./history { Event }
+import ./policy { Name, Policy }
+
+pub spec data Record { policy: Policy, events: List<Event> }
+
+// The events that have happened by the morning of `day`.
+pub spec fn Record.by(self, day: Day) -> [Event] {
+  @events.filter(event => event.on.day_number() <= day)
+}
+
+// A history begins with a posting, and nothing follows a separation.
+pub spec fn is_one_service(events: [Event]) -> Bool {
+  every at, event in events {
+    (at > 0 or event.change.value is :posting(_))
+      and (at == events.size - 1 or event.change.value is not :separation(_))
+  }
+}
+
+// Service runs from the first posting up to a separation.
+pub spec fn Record.is_in_service(self, day: Day) -> Bool {
+  (any event in @events {
+    event.on.day_number() <= day and event.change.value is :posting(_)
+  })
+    and every event in @events {
+      if event.change.value is :separation(_) { day < event.on.day_number() }
+    }
+}
+
+// The place that a member's day belongs to.
+pub spec fn Record.place(self, member: Member, day: Day) -> Place? {
+  opaque
+
+  place_after(@policy, @by(day), member)
+}
+
+// Temporary duty comes before an evacuation, and a dependent is only ever at the post.
+pub spec fn place_after(policy: Policy, past: [Event], member: Member) -> Place? {
+  post = post_after(past) else return none
+  if member is :dependent(name) {
+    return if lives_at_post(past, name) { place_in(policy, post, :posting) } else { none }
+  }
+
+  if duty_after(past) is some(city) { return place_in(policy, city, :temporary_duty) }
+  if haven_after(past) is some(city) { return place_in(policy, city, :evacuation) }
+  place_in(policy, post, :posting)
+}
+
+spec fn place_in(policy: Policy, name: Name, reason: Reason) -> Place? {
+  city = policy.city(name) else return none
+  Place { city, reason }
+}
+
+pub spec fn post_after(past: [Event]) -> Name? {
+  last = past.last() else return none
+  match last.change.value {
+    :posting(to) => to.city
+    :separation(_) => none
+    else => post_after(past[..past.size - 1])
+  }
+}
+
+pub spec fn duty_after(past: [Event]) -> Name? {
+  last = past.last() else return none
+  match last.change.value {
+    :temporary_duty(to) => to.city
+    :temporary_duty_end | :posting(_) | :separation(_) => none
+    else => duty_after(past[..past.size - 1])
+  }
+}
+
+pub spec fn haven_after(past: [Event]) -> Name? {
+  last = past.last() else return none
+  match last.change.value {
+    :evacuation(to) => to.city
+    :evacuation_end | :posting(_) | :separation(_) => none
+    else => haven_after(past[..past.size - 1])
+  }
+}
+
+// Only their own arrival brings a dependent to the post.
+pub spec fn lives_at_post(past: [Event], name: Name) -> Bool {
+  last = past.last() else return false
+  was_at_post = lives_at_post(past[..past.size - 1], name)
+  match last.change.value {
+    :arrival(who) => was_at_post or who.name == name
+    :departure(who) => was_at_post and who.name != name
+    :posting(_) | :evacuation(_) | :separation(_) => false
+    :temporary_duty(_) | :temporary_duty_end | :evacuation_end => was_at_post
+  }
+}
