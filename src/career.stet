@@ -60,12 +60,19 @@ Refusal is Shown {
 }
 
 pub fn Career.new(policy: Policy, take employee: Employee) -> Career {
+  claim succeeds == record.is_valid(policy, old employee)
   claim if succeeds {
     identical(result.record(), Record { policy, events: (old employee).events })
   }
 
   var dependents = Set<Name>()
-  for name in employee.dependents {
+  for at, name in employee.dependents {
+    invariant every other: Name {
+      dependents.has(other) == employee.dependents[..at].has(other)
+    }
+
+    invariant record.has_no_repeats(employee.dependents[..at])
+
     if not dependents.add(name) { fail Refusal.repeated_dependent(name) }
   }
 
@@ -94,6 +101,10 @@ pub fn Status.place_of(self, member: Member) -> Place? {
 }
 
 fn replay(policy: Policy, dependents: Set<Name>, events: [Event]) -> Timeline<Status> {
+  claim succeeds == every at, event in events {
+    record.can_follow(event, events[..at], policy, dependents.keys())
+  }
+
   claim if succeeds {
     every entry in result.entries { entry.value.is_graded_by(entry.from) }
   }
@@ -112,6 +123,10 @@ fn replay(policy: Policy, dependents: Set<Name>, events: [Event]) -> Timeline<St
 
     invariant status.follows(policy, events[..at])
     invariant record.is_one_service(events[..at])
+    invariant every done in 0..at {
+      record.can_follow(events[done], events[..done], policy, dependents.keys())
+    }
+
     invariant statuses.entries.size == at
     invariant every done, entry in statuses.entries {
       entry.from == events[done].on.day_number() and entry.value.follows(policy, events[..done + 1])

@@ -2,7 +2,7 @@
 // claims: none of it runs, and it shares no rule with the code that folds the events.
 import ./assignment { Member, Place, Reason }
 import ./calendar { Day }
-import ./history { Event }
+import ./history { Employee, Event }
 import ./policy { Name, Policy }
 
 pub spec data Record { policy: Policy, events: List<Event> }
@@ -91,4 +91,39 @@ pub spec fn lives_at_post(past: [Event], name: Name) -> Bool {
     :posting(_) | :evacuation(_) | :separation(_) => false
     :temporary_duty(_) | :temporary_duty_end | :evacuation_end => was_at_post
   }
+}
+
+// Whether a history makes sense, and so has to be accepted.
+pub spec fn is_valid(policy: Policy, employee: Employee) -> Bool {
+  has_no_repeats(employee.dependents) and every at, event in employee.events {
+    can_follow(event, employee.events[..at], policy, employee.dependents)
+  }
+}
+
+pub spec fn has_no_repeats(names: [Name]) -> Bool {
+  every at, name in names { not names[..at].has(name) }
+}
+
+pub spec fn can_follow(event: Event, past: [Event], policy: Policy, dependents: [Name]) -> Bool {
+  day = event.on.day_number()
+  if past.last() is some(last) and day < last.on.day_number() { return false }
+  post = post_after(past)
+    else return past.is_empty()
+      and event.change.value is :posting(to)
+      and is_graded(policy, to.city, day)
+
+  match event.change.value {
+    :posting(to) => to.city != post and is_graded(policy, to.city, day)
+    :temporary_duty(to) | :evacuation(to) => to.city != post and is_graded(policy, to.city, day)
+    :temporary_duty_end => duty_after(past) is not none
+    :evacuation_end => haven_after(past) is not none
+    :arrival(who) =>
+      dependents.has(who.name) and not lives_at_post(past, who.name) and haven_after(past) is none
+    :departure(who) => dependents.has(who.name) and lives_at_post(past, who.name)
+    :separation(_) => true
+  }
+}
+
+spec fn is_graded(policy: Policy, name: Name, day: Day) -> Bool {
+  policy.city(name) is some(city) and city.grades.on(day) is not none
 }
