@@ -55,7 +55,3 @@ pub spec fn Event.is_move(self, move: Move) -> Bool {
     and ((@change.value is :posting(posting) and posting.initiator == move.initiator)
       or (@change.value is :separation(separation) and separation.initiator == move.initiator))
 }
-
-pub spec fn Event.is_posting(self, move: Move, cost: Cost) -> Bool {
-  @is_move(move) and @change.value is :posting(posting) and posting.cost == cost
-}

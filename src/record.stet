@@ -12,6 +12,13 @@ pub spec fn Record.by(self, day: Day) -> [Event] {
   @events.filter(event => event.on.day_number() <= day)
 }
 
+// The postings and the separation that have happened by the morning of `day`, in order.
+pub spec fn Record.moves_by(self, day: Day) -> [Event] { moves_in(@by(day)) }
+
+pub spec fn moves_in(events: [Event]) -> [Event] {
+  events.filter(event => event.change.value is :posting(_) | :separation(_))
+}
+
 // A history begins with a posting, and nothing follows a separation.
 pub spec fn is_one_service(events: [Event]) -> Bool {
   every at, event in events {

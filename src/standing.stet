@@ -6,6 +6,7 @@ import ./career { Career }
 import ./history { Employee, Event, Money, Move }
 import ./leave { Leave }
 import ./policy { Credit, Name, Policy }
+import ./record { Record }
 import ./relocation { Repayment }
 import ./requests
 import ./tours { Tour }
@@ -45,7 +46,9 @@ Service is Json { tag = :member("status") }
 // fails with a `career.Refusal` if any of the history makes no sense, even a part after that day.
 pub fn Standing.new(policy: Policy, employee: Employee, on: Date) -> Standing {
   claim if succeeds {
-    every due in result.repayments { is_own_doing(due, employee.events) }
+    every due in result.repayments {
+      is_own_doing(due, Record { policy, events: employee.events }.moves_by(on.day_number()))
+    }
   }
 
   career = Career(policy, employee)
@@ -89,14 +92,14 @@ fn current_tour(policy: Policy, career: Career, tour: Tour, on: Date) -> Current
   }
 }
 
-// The employee chose to leave on that day, and had asked for a move that cost at least as much.
-spec fn is_own_doing(due: Repayment, events: [Event]) -> Bool {
-  events.any(
-    event => event.on == due.on and event.is_move(Move { on: event.on, initiator: :employee })
-  )
-    and events.any(
-      event => event.change.value is :posting(posting)
-        and posting.initiator is :employee
-        and due.amount <= posting.cost
-    )
+// The employee asked for a move to that post, which cost at least as much, and the very next move
+// was their own choice to leave it on that day.
+spec fn is_own_doing(due: Repayment, moves: [Event]) -> Bool {
+  any at in 0..moves.size - 1 {
+    moves[at].change.value is :posting(posting)
+      and posting.initiator is :employee
+      and posting.city == due.post
+      and 0 < due.amount <= posting.cost
+      and moves[at + 1].is_move(Move { on: due.on, initiator: :employee })
+  }
 }

@@ -43,6 +43,14 @@ test "an event counts from the morning of its date" {
   expect standing_of(events, "2026-01-01").repayments.map(due => due.amount) == [500]
 }
 
+test "of two moves on one day, the first ends the tour and decides who pays" {
+  asked = requested("2025-01-01", "London", 1000)
+  order = ordered("2026-01-01", "Jakarta", 2000)
+  expect standing_of([asked, order, resigns("2026-01-01")], "2026-01-01").repayments == []
+  expect standing_of([asked, requested("2026-01-01", "Singapore"), order], "2026-01-01").repayments
+    == [Repayment { on: date("2026-01-01"), post: "London", amount: 500 }]
+}
+
 test "a mistake in a planned move is refused before its day comes" {
   events = [ordered("2025-01-01", "London"), ordered("2030-01-01", "Oslo")]
   expect standing_of(events, "2026-01-01") fails :bad_event(2, _, :unknown_city("Oslo"))

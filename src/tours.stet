@@ -1,18 +1,31 @@
 // A tour runs from a posting to the next posting, or to a separation.
+part proofs/tours
+
 import ./calendar { Day, Months, Period }
-import ./career { Career }
+import ./career { Career, past_is_a_prefix, posting_begins_an_assignment }
 import ./history { Cost, Event, Move }
-import ./policy { City }
+import ./policy { City, Policy }
+import ./record
 
 pub data Tour { post: Frozen<City>, start: Move, cost: Cost, end: Move? = none }
   where post.grades.has_begun(start.on.day_number())
 
 // The tours that had begun by `today`, in order. One that hadn't ended by then has no end.
 pub fn begun_by(career: Career, today: Day) -> List<Tour> {
-  claim every tour in result { tour.is_recorded_in(career.employee.events) }
+  claim are_tours_of(result, career.record().policy, career.record().moves_by(today))
 
+  proof past_is_a_prefix(career, today)
   var found = List<Tour>()
   for at, event in career.employee.events {
+    invariant every done in 0..at { career.employee.events[done].on.day_number() <= today }
+    invariant are_tours_of(
+      found,
+      career.record().policy,
+      record.moves_in(career.employee.events[..at]),
+    )
+
+    proof one_more_event(career.employee.events, at)
+    proof posting_begins_an_assignment(career, at)
     if event.on.day_number() > today { break }
     move = event.move() else continue
     if edit found.last() is some(previous) { previous.end = move }
@@ -63,7 +76,22 @@ pub spec fn Tour.falls_due_on(self, due: Day) -> Bool {
   }
 }
 
-pub spec fn Tour.is_recorded_in(self, events: [Event]) -> Bool {
-  events.any(event => event.is_posting(@start, @cost))
-    and (if @end is some(end) { events.any(event => event.is_move(end)) } else { true })
+// Each posting among `moves` has one tour, which the very next move ends.
+pub spec fn are_tours_of(tours: [Tour], policy: Policy, moves: [Event]) -> Bool {
+  has_left = moves.last() is some(last) and last.change.value is :separation(_)
+  tours.size == moves.size - (if has_left { 1 } else { 0 }) and every at, tour in tours {
+    tour.is_begun_by(moves[at], policy)
+      and if moves.get(at + 1) is some(next) {
+        tour.end is some(end) and next.is_move(end)
+      } else {
+        tour.end is none
+      }
+  }
+}
+
+pub spec fn Tour.is_begun_by(self, event: Event, policy: Policy) -> Bool {
+  event.is_move(@start)
+    and event.change.value is :posting(posting)
+    and posting.cost == @cost
+    and identical(policy.city(posting.city), some(@post))
 }

@@ -39,13 +39,22 @@ proof fn happened_first(events: [Event], day: Day, count: Int) {
   claim identical(events.filter(event => event.on.day_number() <= day), events[..count])
 }
 
+pub proof fn past_is_a_prefix(career: Career, day: Day) {
+  spec count = career.statuses.changes_by(day)
+
+  claim identical(career.record().by(day), career.employee.events[..count])
+  claim every at, event in career.employee.events { (at < count) == (event.on.day_number() <= day) }
+
+  happened_first(career.employee.events, day, count)
+}
+
 proof fn status_on(career: Career, day: Day) {
   claim (career.statuses.on(day) else :not_yet_posted).follows(
     career.policy,
     career.record().by(day),
   )
 
-  happened_first(career.employee.events, day, career.statuses.changes_by(day))
+  past_is_a_prefix(career, day)
 }
 
 proof fn serving_on(career: Career, day: Day) {
@@ -58,5 +67,15 @@ proof fn serving_on(career: Career, day: Day) {
     prove identical(career.statuses.on(day), some(career.statuses.entries[count - 1].value))
     prove career.statuses.entries[count - 1].value.follows(career.policy, events[..count])
     prove events[0].change.value is :posting(_)
+  }
+}
+
+pub proof fn posting_begins_an_assignment(career: Career, at: Int) {
+  require 0 <= at < career.employee.events.size
+
+  claim at < career.statuses.entries.size
+  claim if career.employee.events[at].change.value is :posting(posting) {
+    career.statuses.entries[at].value is :serving(assignment)
+      and identical(career.record().policy.city(posting.city), some(assignment.post))
   }
 }

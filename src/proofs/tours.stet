@@ -1,0 +1,18 @@
+// Why each move, taken in turn, keeps the tours in step with the history.
+part of tours
+
+proof fn one_more_event(events: [Event], at: Int) {
+  require 0 <= at < events.size and record.is_one_service(events)
+
+  spec earlier = record.moves_in(events[..at])
+
+  claim every move in earlier { move.change.value is :posting(_) }
+  claim identical(
+    record.moves_in(events[..at + 1]),
+    if events[at].change.value is :posting(_) | :separation(_) {
+      earlier + [events[at]]
+    } else {
+      earlier
+    },
+  )
+}
