@@ -61,9 +61,7 @@ Refusal is Shown {
 
 pub fn Career.new(policy: Policy, take employee: Employee) -> Career {
   claim succeeds == record.is_valid(policy, old employee)
-  claim if succeeds {
-    identical(result.record(), Record { policy, events: (old employee).events })
-  }
+  claim if succeeds { identical(result.record(), Record(policy, old employee)) }
 
   var dependents = Set<Name>()
   for at, name in employee.dependents {

@@ -4,17 +4,13 @@ import ./calendar { Day, Period }
 import ./career { Career }
 import ./ledger
 import ./policy { TripPrice, WeightedDays }
+import ./record { Record }
 
 pub data Leave { weighted_days: WeightedDays, trips_earned: Int, toward_next_trip: WeightedDays }
 
 // What a member has earned over the whole career, on the days before `today`.
 pub fn earned(career: Career, member: Member, today: Day, price: TripPrice) -> Leave {
-  claim result.weighted_days.units == ledger.worth(career, member, Period.before(today), 0)
-
-  // No time is lost or made up, and no whole trip is held back.
-  claim result.trips_earned * price.units + result.toward_next_trip.units
-    == result.weighted_days.units
-  claim result.trips_earned >= 0 and 0 <= result.toward_next_trip < price
+  claim result.is_earned_by(member, career.record(), today, price)
 
   weighted_days = ledger.weighted_days(career, member, Period.before(today))
   Leave {
@@ -22,4 +18,18 @@ pub fn earned(career: Career, member: Member, today: Day, price: TripPrice) -> L
     trips_earned: weighted_days.units / price.units,
     toward_next_trip: weighted_days % price,
   }
+}
+
+// The time is the member's own. None of it is lost or made up, and no whole trip is held back.
+pub spec fn Leave.is_earned_by(
+  self,
+  member: Member,
+  recorded: Record,
+  today: Day,
+  price: TripPrice,
+) -> Bool {
+  @weighted_days.units == ledger.worth(recorded, member, Period.before(today), 0)
+    and @trips_earned * price.units + @toward_next_trip.units == @weighted_days.units
+    and @trips_earned >= 0
+    and 0 <= @toward_next_trip < price
 }

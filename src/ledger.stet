@@ -5,6 +5,7 @@ import ./assignment { Member, Place }
 import ./calendar { Day, Period }
 import ./career { Career }
 import ./policy { Grade, WeightedDays }
+import ./record { Record }
 
 // A run of days in one place, at one grade.
 pub data Stretch { period: Period, place: Place, grade: Grade }
@@ -61,7 +62,7 @@ pub fn weighted_days(
   period: Period,
   above: Baseline = 0,
 ) -> WeightedDays {
-  claim result.units == worth(career, member, period, above)
+  claim result.units == worth(career.record(), member, period, above)
   claim result >= 0
 
   var total: WeightedDays = 0
@@ -77,13 +78,13 @@ pub fn weighted_days(
 }
 
 // What `weighted_days` means, a day at a time and in hundredths.
-pub spec fn worth(career: Career, member: Member, period: Period, above: Baseline) -> Int {
-  range_list(period.from, period.until).sum(day => day_worth(career, member, day, above))
+pub spec fn worth(recorded: Record, member: Member, period: Period, above: Baseline) -> Int {
+  range_list(period.from, period.until).sum(day => day_worth(recorded, member, day, above))
 }
 
-spec fn day_worth(career: Career, member: Member, number: Int, above: Baseline) -> Int {
+spec fn day_worth(recorded: Record, member: Member, number: Int, above: Baseline) -> Int {
   day = Day.of(number) else return 0
-  place = career.place_on(member, day) else return 0
+  place = recorded.place(member, day) else return 0
   grade = place.city.grades.on(day) else return 0
   if place.city.is_home { 0 } else { grade.terms.weight.units - above.units }
 }

@@ -7,6 +7,10 @@ import ./policy { Name, Policy }
 
 pub spec data Record { policy: Policy, events: List<Event> }
 
+pub spec fn Record.new(policy: Policy, employee: Employee) -> Record {
+  Record { policy, events: employee.events }
+}
+
 // The events that have happened by the morning of `day`.
 pub spec fn Record.by(self, day: Day) -> [Event] {
   @events.filter(event => event.on.day_number() <= day)
@@ -97,6 +101,35 @@ pub spec fn lives_at_post(past: [Event], name: Name) -> Bool {
     :departure(who) => was_at_post and who.name != name
     :posting(_) | :evacuation(_) | :separation(_) => false
     :temporary_duty(_) | :temporary_duty_end | :evacuation_end => was_at_post
+  }
+}
+
+// A dependent's day counts only at the post that they moved to, and only if nothing has taken them
+// or the employee's posting away from it since they arrived.
+pub proof fn a_dependent_counts_only_at_the_post(recorded: Record, name: Name, day: Day) {
+  spec past = recorded.by(day)
+
+  claim if recorded.place(:dependent(name), day) is some(place) {
+    place.city.name == post_after(past) and has_stayed(past, name)
+  }
+
+  arrived_and_stayed(past, name)
+}
+
+proof fn arrived_and_stayed(past: [Event], name: Name) {
+  claim if lives_at_post(past, name) { has_stayed(past, name) }
+
+  if past.size > 0 { arrived_and_stayed(past[..past.size - 1], name) }
+}
+
+spec fn has_stayed(past: [Event], name: Name) -> Bool {
+  any arrived in 0..past.size {
+    past[arrived].change.value is :arrival(who)
+      and who.name == name
+      and every later in arrived + 1..past.size {
+        past[later].change.value is not :posting(_) | :evacuation(_) | :separation(_)
+          and not (past[later].change.value is :departure(leaver) and leaver.name == name)
+      }
   }
 }
 

@@ -45,10 +45,15 @@ Service is Json { tag = :member("status") }
 // The standing on the morning of `on`: its events have happened, and the day isn't served yet. It
 // fails with a `career.Refusal` if any of the history makes no sense, even a part after that day.
 pub fn Standing.new(policy: Policy, employee: Employee, on: Date) -> Standing {
+  spec recorded = Record(policy, employee)
+
+  claim succeeds == record.is_valid(policy, employee)
+  claim if succeeds { result.name == employee.name and result.on == on }
+  claim if succeeds { result.has_each_members_leave(recorded, employee.dependents) }
+
+  // An ordered move never creates a repayment, whether it's the move in or the move out.
   claim if succeeds {
-    every due in result.repayments {
-      is_own_doing(due, Record { policy, events: employee.events }.moves_by(on.day_number()))
-    }
+    every due in result.repayments { is_own_doing(due, recorded.moves_by(on.day_number())) }
   }
 
   career = Career(policy, employee)
@@ -90,6 +95,19 @@ fn current_tour(policy: Policy, career: Career, tour: Tour, on: Date) -> Current
     hardship_credit: credit,
     may_request: requests.open_grades(policy, credit).map(open => open.name),
   }
+}
+
+// Each member of the family is listed, with what their own days have earned.
+spec fn Standing.has_each_members_leave(self, recorded: Record, dependents: [Name]) -> Bool {
+  today = @on.day_number()
+  price = recorded.policy.weighted_days_per_trip
+  @leave.is_earned_by(:employee, recorded, today, price)
+    and @dependents.size == dependents.size
+    and every at, dependent in @dependents {
+      dependent.name == dependents[at]
+        and dependent.is_at_post == (recorded.place(:dependent(dependent.name), today) is not none)
+        and dependent.leave.is_earned_by(:dependent(dependent.name), recorded, today, price)
+    }
 }
 
 // The employee asked for a move to that post, which cost at least as much, and the very next move

@@ -36,11 +36,14 @@ proof fn adds_up_by_day(
   require has_each_days_grade(served, career, member)
 
   claim served.sum(stretch => stretch_worth(stretch, above, cut))
-    == worth(career, member, Period { from: period.from, until: cut }, above)
+    == worth(career.record(), member, Period { from: period.from, until: cut }, above)
   decreases max(cut - period.from, 0)
 
   if cut > period.from {
     adds_up_by_day(served, career, member, period, above, cut - 1)
-    one_more_day(served, above, cut - 1, day_worth(career, member, cut - 1, above))
+
+    // The ledger is built from the career, and a day's worth is read from the record.
+    prove identical(career.place_on(member, cut - 1), career.record().place(member, cut - 1))
+    one_more_day(served, above, cut - 1, day_worth(career.record(), member, cut - 1, above))
   }
 }
