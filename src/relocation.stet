@@ -47,18 +47,31 @@ pub proof fn staying_never_costs_more(tour: Tour, day: Day, later: Day, months: 
 pub fn repayment(tour: Tour, repayment_months: Months) -> Repayment? {
   claim (result is not none) == (cents_due(tour, repayment_months) > 0)
   claim if result is some(due) { is_bill_for(due, tour, repayment_months) }
-  claim if result is some(due) {
-    tour.start.initiator is :employee
-      and tour.end is some(end)
-      and end.initiator is :employee
-      and end.on == due.on
-      and 0 < due.amount <= tour.cost
-  }
+  claim if result is some(due) { was_chosen(due, tour) }
 
   end = try tour.end
   if end.initiator is :employer { return none }
   amount = repayable(tour, end.on.day_number(), repayment_months)
   if amount == 0 { none } else { Repayment { on: end.on, post: tour.post.name, amount } }
+}
+
+pub fn repayments(tours: [Tour], repayment_months: Months) -> List<Repayment> {
+  claim are_bills_for(result, tours, repayment_months)
+  claim every due in result {
+    any tour in tours { was_chosen(due, tour) }
+  }
+
+  tours.filter_map(tour => repayment(tour, repayment_months))
+}
+
+// The employee chose both to begin the tour and to end it, and owes no more than the move cost.
+pub spec fn was_chosen(due: Repayment, tour: Tour) -> Bool {
+  tour.start.initiator is :employee
+    and tour.end is some(end)
+    and end.initiator is :employee
+    and end.on == due.on
+    and due.post == tour.post.name
+    and 0 < due.amount <= tour.cost
 }
 
 // What leaving on `day` costs. A requested move's cost falls evenly to nothing over the repayment
@@ -96,4 +109,12 @@ pub spec fn is_bill_for(due: Repayment, tour: Tour, repayment_months: Months) ->
     and due.on == end.on
     and due.post == tour.post.name
     and due.amount.units == cents_due(tour, repayment_months)
+}
+
+pub spec fn are_bills_for(bills: [Repayment], tours: [Tour], repayment_months: Months) -> Bool {
+  opaque
+
+  owing = tours.filter(tour => cents_due(tour, repayment_months) > 0)
+  bills.size == owing.size
+    and every at, due in bills { is_bill_for(due, owing[at], repayment_months) }
 }

@@ -5,9 +5,7 @@ fn tours_of(take events: List<Event>) -> List<Tour> {
   tours.begun_by(career_of(events), calendar.last_day)
 }
 
-fn repayments(take events: List<Event>) -> List<Repayment> {
-  tours_of(events).filter_map(tour => repayment(tour, 24))
-}
+fn bills(take events: List<Event>) -> List<Repayment> { repayments(tours_of(events), 24) }
 
 test "the cost winds down evenly by the day, rounded down" {
   tour = tours_of([requested("2025-01-01", "London", 1000)])[0]
@@ -37,18 +35,18 @@ test "the largest cost doesn't overflow" {
 
 test "choosing to leave makes the rest due" {
   leaving = each(resigns("2026-01-01"), requested("2026-01-01", "Jakarta", 9))
-  expect repayments([requested("2025-01-01", "London", 1000), leaving])
+  expect bills([requested("2025-01-01", "London", 1000), leaving])
     == [Repayment { on: date("2026-01-01"), post: "London", amount: 500 }]
 }
 
 test "being ordered away makes nothing due" {
   on = "2026-01-01"
   order = each(ordered(on, "Jakarta"), let_go(on), duty(on, "Jakarta"), evacuated(on, "Jakarta"))
-  expect repayments([requested("2025-01-01", "London", 1000), order]) == []
+  expect bills([requested("2025-01-01", "London", 1000), order]) == []
 }
 
 test "resigning after an ordered move costs nothing, for that move or the one before" {
-  expect repayments([
+  expect bills([
     requested("2025-01-01", "London", 1000),
     ordered("2025-02-01", "Jakarta", 2000),
     resigns("2025-02-02"),

@@ -1,8 +1,11 @@
 // The library's front door: where an employee stands on a given day.
+part proofs/standing
+
 import json { Json }
 import time { Date }
 import ./assignment { Reason }
-import ./career { Career }
+import ./calendar { Day }
+import ./career { Career, past_is_a_prefix }
 import ./history { Employee, Event, Money, Move }
 import ./leave { Leave }
 import ./policy { Credit, Name, Policy }
@@ -50,37 +53,64 @@ pub fn Standing.new(policy: Policy, employee: Employee, on: Date) -> Standing {
   claim succeeds == record.is_valid(policy, employee)
   claim if succeeds { result.name == employee.name and result.on == on }
   claim if succeeds { result.has_each_members_leave(recorded, employee.dependents) }
+  claim if succeeds { result.service.follows(recorded, on) }
+  claim if succeeds { result.lists_all_that_fell_due(recorded) }
 
   // An ordered move never creates a repayment, whether it's the move in or the move out.
   claim if succeeds {
     every due in result.repayments { is_own_doing(due, recorded.moves_by(on.day_number())) }
   }
 
+  // Only the latest move can still be repayable, and only if the employee asked for it.
+  claim if succeeds {
+    result.service.owes_only_for_own_move(recorded.moves_by(on.day_number()))
+  }
+
   career = Career(policy, employee)
   today = on.day_number()
   price = policy.weighted_days_per_trip
   begun = tours.begun_by(career, today)
-  service: Service = match begun.last() {
-    none => :not_yet_posted
-    some(tour) if tour.end is none => :serving(current_tour(policy, career, tour, on))
-    some(_) => :separated
-  }
-
+  repayments = relocation.repayments(begun, policy.repayment_months)
+  proof bills_are_own_doing(repayments, begun, policy, recorded.moves_by(today))
   Standing {
     name: employee.name,
     on,
-    service,
+    service: service(policy, career, begun, on),
     leave: leave.earned(career, :employee, today, price),
     dependents: employee.dependents.map(name => DependentStanding {
       name,
       is_at_post: career.place_on(:dependent(name), today) is not none,
       leave: leave.earned(career, :dependent(name), today, price),
     }),
-    repayments: begun.filter_map(tour => relocation.repayment(tour, policy.repayment_months)),
+    repayments,
+  }
+}
+
+fn service(policy: Policy, career: Career, begun: [Tour], on: Date) -> Service {
+  spec moves = career.record().moves_by(on.day_number())
+
+  proved require identical(career.record().policy, policy)
+    and tours.are_tours_of(begun, policy, moves)
+
+  claim result.follows(career.record(), on) and result.owes_only_for_own_move(moves)
+
+  proof last_move_decides(career, on.day_number())
+  match begun.last() {
+    none => :not_yet_posted
+    some(tour) if tour.end is none => :serving(current_tour(policy, career, tour, on))
+    some(_) => :separated
   }
 }
 
 fn current_tour(policy: Policy, career: Career, tour: Tour, on: Date) -> CurrentTour {
+  proved require identical(career.record().policy, policy)
+  proved require career.record().is_in_service(on.day_number())
+
+  claim result.has_terms_of(tour, policy, on.day_number())
+  claim result.has_whereabouts_of(career.record(), on.day_number())
+  claim result.has_requests_of(career.record(), on)
+  claim 0 <= result.repayable <= if tour.start.initiator is :employee { tour.cost } else { 0 }
+
   today = on.day_number()
   place = career.place_on(:employee, today) else panic("someone on a tour is somewhere")
   grade = place.city.grades.on(today) else panic("a career has only graded cities")
@@ -110,6 +140,59 @@ spec fn Standing.has_each_members_leave(self, recorded: Record, dependents: [Nam
     }
 }
 
+// Someone in service is on the tour that their latest move began.
+spec fn Service.follows(self, recorded: Record, on: Date) -> Bool {
+  opaque
+
+  today = on.day_number()
+  latest = recorded.moves_by(today).last() else return self is :not_yet_posted
+  if latest.change.value is :separation(_) { return self is :separated }
+  self is :serving(current)
+    and current.has_whereabouts_of(recorded, today)
+    and current.has_requests_of(recorded, on)
+    and any tour: Tour {
+      tour.is_begun_by(latest, recorded.policy)
+        and current.has_terms_of(tour, recorded.policy, today)
+    }
+}
+
+spec fn CurrentTour.has_terms_of(self, tour: Tour, policy: Policy, today: Day) -> Bool {
+  @post == tour.post.name
+    and @since == tour.start.on
+    and @repayable.units == relocation.cents_owed(tour, today, policy.repayment_months)
+    and (@rotation is none) == tour.post.is_home
+    and if @rotation is some(rotation) {
+      tour.falls_due_on(rotation.due.day_number())
+        and rotation.days_left == rotation.due.day_number() - today
+    } else {
+      true
+    }
+}
+
+spec fn CurrentTour.has_whereabouts_of(self, recorded: Record, today: Day) -> Bool {
+  recorded.place(:employee, today) is some(place)
+    and place.city.grades.on(today) is some(grade)
+    and @whereabouts.city == place.city.name
+    and @whereabouts.grade == grade.name
+    and @whereabouts.reason == place.reason
+}
+
+spec fn CurrentTour.has_requests_of(self, recorded: Record, on: Date) -> Bool {
+  open = recorded.policy.grades.filter(grade => grade.terms.credit_to_request <= @hardship_credit)
+  @hardship_credit.units == requests.credit_units(recorded, on, recorded.policy.credit_months)
+    and @may_request == open.map(grade => grade.name)
+    and not @may_request.is_empty()
+}
+
+// Each tour that made something due has one repayment, for just that amount, and there are no
+// others.
+spec fn Standing.lists_all_that_fell_due(self, recorded: Record) -> Bool {
+  any begun: List<Tour> {
+    tours.are_tours_of(begun, recorded.policy, recorded.moves_by(@on.day_number()))
+      and relocation.are_bills_for(@repayments, begun, recorded.policy.repayment_months)
+  }
+}
+
 // The employee asked for a move to that post, which cost at least as much, and the very next move
 // was their own choice to leave it on that day.
 spec fn is_own_doing(due: Repayment, moves: [Event]) -> Bool {
@@ -120,4 +203,11 @@ spec fn is_own_doing(due: Repayment, moves: [Event]) -> Bool {
       and 0 < due.amount <= posting.cost
       and moves[at + 1].is_move(Move { on: due.on, initiator: :employee })
   }
+}
+
+spec fn Service.owes_only_for_own_move(self, moves: [Event]) -> Bool {
+  :serving(current) = self else return true
+  moves.last() is some(move)
+    and move.change.value is :posting(posting)
+    and 0 <= current.repayable <= if posting.initiator is :employee { posting.cost } else { 0 }
 }
