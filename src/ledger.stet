@@ -89,12 +89,12 @@ spec fn day_worth(recorded: Record, member: Member, number: Int, above: Baseline
   if place.city.is_home { 0 } else { grade.terms.weight.units - above.units }
 }
 
-spec fn times_counted(ledger: [Stretch], day: Day) -> Int {
+pub spec fn times_counted(ledger: [Stretch], day: Day) -> Int {
   ledger.count(stretch => stretch.period.has(day))
 }
 
 // A day on which the member had a place is counted once, and no other day is counted.
-spec fn counts_each_day_once(
+pub spec fn counts_each_day_once(
   ledger: [Stretch],
   career: Career,
   member: Member,
@@ -107,7 +107,7 @@ spec fn counts_each_day_once(
 }
 
 // A day is counted where the member was, at the grade that the city had on that day.
-spec fn has_each_days_grade(ledger: [Stretch], career: Career, member: Member) -> Bool {
+pub spec fn has_each_days_grade(ledger: [Stretch], career: Career, member: Member) -> Bool {
   every stretch in ledger {
     every day: Day {
       if stretch.period.has(day) {
