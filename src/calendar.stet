@@ -6,6 +6,9 @@ pub type Day = time.DayNumber
 pub const first_day: Day = -719_528  // 0000-01-01
 pub const last_day: Day = 2_932_896  // 9999-12-31
 
+// How far one day is from another.
+pub type DayCount = Int where first_day - last_day <= it <= last_day - first_day
+
 // The days from `from` up to `until`, which is left out. So a day of travel belongs to the period
 // that it begins.
 pub data Period { from: Day, until: Day }

@@ -67,13 +67,15 @@ pub fn weighted_days(
 
   var total: WeightedDays = 0
   served = stretches(career, member, period)
+  proof adds_up_by_day(served, career, member, period, above, period.until)
+  proof worth_is_bounded(career.record(), member, period, above)
   for at, stretch in served {
     invariant total.units == served[..at].sum(done => stretch_worth(done, above, period.until))
 
+    proof part_is_at_most_whole(served, at + 1, above, period.until)
     total += stretch.weighted_days(above)
   }
 
-  proof adds_up_by_day(served, career, member, period, above, period.until)
   total
 }
 

@@ -1,4 +1,6 @@
 // The command that drives the library. Nothing else reads a file or prints.
+must only panic explicitly
+
 import cli
 import io
 import json

@@ -4,7 +4,7 @@ part proofs/standing
 import json { Json }
 import time { Date }
 import ./assignment { Reason }
-import ./calendar { Day }
+import ./calendar { Day, DayCount }
 import ./career { Career, past_is_a_prefix }
 import ./history { Employee, Event, Money, Move }
 import ./leave { Leave }
@@ -38,7 +38,7 @@ pub data CurrentTour {
 pub data Whereabouts { city: Name, grade: Name, reason: Reason }
 
 // `days_left` is negative once the rotation is overdue.
-pub data Rotation { due: Date, days_left: Int }
+pub data Rotation { due: Date, days_left: DayCount }
 
 pub data DependentStanding { name: Name, is_at_post: Bool, leave: Leave }
 
@@ -105,6 +105,7 @@ fn service(policy: Policy, career: Career, begun: [Tour], on: Date) -> Service {
 fn current_tour(policy: Policy, career: Career, tour: Tour, on: Date) -> CurrentTour {
   proved require identical(career.record().policy, policy)
   proved require career.record().is_in_service(on.day_number())
+  proved require tour.start.on.day_number() <= on.day_number()
 
   claim result.has_terms_of(tour, policy, on.day_number())
   claim result.has_whereabouts_of(career.record(), on.day_number())
@@ -112,8 +113,8 @@ fn current_tour(policy: Policy, career: Career, tour: Tour, on: Date) -> Current
   claim 0 <= result.repayable <= if tour.start.initiator is :employee { tour.cost } else { 0 }
 
   today = on.day_number()
-  place = career.place_on(:employee, today) else panic("someone on a tour is somewhere")
-  grade = place.city.grades.on(today) else panic("a career has only graded cities")
+  place = career.place_on(:employee, today) else never
+  grade = place.city.grades.on(today) else never
   credit = requests.hardship_credit(career, on, policy.credit_months)
   CurrentTour {
     post: tour.post.name,

@@ -9,6 +9,7 @@ import ./record
 
 pub data Tour { post: Frozen<City>, start: Move, cost: Cost, end: Move? = none }
   where post.grades.has_begun(start.on.day_number())
+    and (if end is some(move) { start.on.day_number() <= move.on.day_number() } else { true })
 
 // The tours that had begun by `today`, in order. One that hadn't ended by then has no end.
 pub fn begun_by(career: Career, today: Day) -> List<Tour> {
@@ -24,14 +25,18 @@ pub fn begun_by(career: Career, today: Day) -> List<Tour> {
       record.moves_in(career.employee.events[..at]),
     )
 
+    invariant if found.last() is some(last) {
+      any done in 0..at { last.start.on == career.employee.events[done].on }
+    }
+
+    proof past_is_a_prefix(career, event.on.day_number())
     proof one_more_event(career.employee.events, at)
     proof posting_begins_an_assignment(career, at)
     if event.on.day_number() > today { break }
     move = event.move() else continue
     if edit found.last() is some(previous) { previous.end = move }
     if event.change.value is :posting(posting) {
-      :serving(assignment) =
-        career.statuses.entries[at].value else panic("a posting begins an assignment")
+      :serving(assignment) = career.statuses.entries[at].value else never
       found.push(Tour { post: assignment.post, start: move, cost: posting.cost })
     }
   }

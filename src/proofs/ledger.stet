@@ -1,4 +1,4 @@
-// Why adding up whole stretches gives the same total as adding up single days.
+// Why adding up whole stretches gives the same total as adding up single days, and why it fits.
 part of ledger
 
 spec fn daily_rate(stretch: Stretch, above: Baseline) -> Int {
@@ -46,4 +46,15 @@ proof fn adds_up_by_day(
     prove identical(career.place_on(member, cut - 1), career.record().place(member, cut - 1))
     one_more_day(served, above, cut - 1, day_worth(career.record(), member, cut - 1, above))
   }
+}
+
+proof fn worth_is_bounded(recorded: Record, member: Member, period: Period, above: Baseline) {
+  claim worth(recorded, member, period, above) <= 100_000_000 * max(period.until - period.from, 0)
+}
+
+proof fn part_is_at_most_whole(served: [Stretch], count: Int, above: Baseline, cut: Int) {
+  require 0 <= count <= served.size
+
+  claim served[..count].sum(stretch => stretch_worth(stretch, above, cut))
+    <= served.sum(stretch => stretch_worth(stretch, above, cut))
 }
