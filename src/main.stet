@@ -1,5 +1,5 @@
 // The command that drives the library. Nothing else reads a file or prints.
-must only panic explicitly
+must not panic
 
 import cli
 import io
