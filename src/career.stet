@@ -69,8 +69,6 @@ pub fn Career.new(policy: Policy, take employee: Employee) -> Career {
       dependents.has(other) == employee.dependents[..at].has(other)
     }
 
-    invariant record.has_no_repeats(employee.dependents[..at])
-
     if not dependents.add(name) { fail Refusal.repeated_dependent(name) }
   }
 

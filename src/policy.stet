@@ -93,7 +93,6 @@ fn Draft.city(self, name: Name, gradings: Map<Date, Name>) -> City {
   var grades = Timeline<Grade>.new()
   in_order = gradings.entry_list().sorted_by(grading => grading.key)
   for at, grading in in_order {
-    invariant grades.entries.size == at
     invariant every done in 0..at {
       grades.entries[done].from == in_order[done].key.day_number()
         and grades.entries[done].value.name == in_order[done].value
@@ -104,16 +103,9 @@ fn Draft.city(self, name: Name, gradings: Map<Date, Name>) -> City {
     grades.change(grading.key.day_number(), Grade { name: grading.value, terms })
   }
 
-  prove every grading in in_order { gradings.entry_list().has(grading) }
   prove every grading in gradings.entry_list() { in_order.has(grading) }
   prove every from, _ in gradings {
     any entry in grades.entries { entry.from == from.day_number() }
-  }
-
-  prove every entry in grades.entries {
-    @grades.get(entry.value.name) == entry.value.terms and any from, grade in gradings {
-      grade == entry.value.name and entry.from == from.day_number()
-    }
   }
 
   proof lists_gradings(self, grades, gradings)

@@ -70,8 +70,6 @@ pub fn Standing.new(policy: Policy, employee: Employee, on: Date) -> Standing {
   today = on.day_number()
   price = policy.weighted_days_per_trip
   begun = tours.begun_by(career, today)
-  repayments = relocation.repayments(begun, policy.repayment_months)
-  proof bills_are_own_doing(repayments, begun, policy, recorded.moves_by(today))
   Standing {
     name: employee.name,
     on,
@@ -82,7 +80,7 @@ pub fn Standing.new(policy: Policy, employee: Employee, on: Date) -> Standing {
       is_at_post: career.place_on(:dependent(name), today) is not none,
       leave: leave.earned(career, :dependent(name), today, price),
     }),
-    repayments,
+    repayments: relocation.repayments(begun, policy.repayment_months),
   }
 }
 

@@ -62,11 +62,8 @@ proof fn serving_on(career: Career, day: Day) {
 
   spec events = career.employee.events
   spec count = career.statuses.changes_by(day)
-  prove every at, event in events { (at < count) == (event.on.day_number() <= day) }
   if count > 0 {
-    prove identical(career.statuses.on(day), some(career.statuses.entries[count - 1].value))
     prove career.statuses.entries[count - 1].value.follows(career.policy, events[..count])
-    prove events[0].change.value is :posting(_)
   }
 }
 

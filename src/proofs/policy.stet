@@ -19,9 +19,5 @@ proof fn lists_gradings(draft: Draft, grades: Timeline<Grade>, gradings: Map<Dat
       draft.grades.get(grade.name) == grade.terms
         and any from, name in gradings { name == grade.name and is_latest_by(day, from, gradings) }
     }
-  } by {
-    spec latest = grades.entries[grades.changes_by(day) - 1]
-    prove identical(grades.on(day), some(latest.value))
-    prove every other, _ in gradings { not latest.from < other.day_number() <= day }
   }
 }

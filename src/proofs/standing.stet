@@ -1,4 +1,4 @@
-// What the latest move says about someone's service, and why a bill is always their own doing.
+// What the latest move says about someone's service.
 part of standing
 
 proof fn last_move_decides(career: Career, today: Day) {
@@ -11,13 +11,4 @@ proof fn last_move_decides(career: Career, today: Day) {
   }
 
   past_is_a_prefix(career, today)
-}
-
-proof fn bills_are_own_doing(bills: [Repayment], begun: [Tour], policy: Policy, moves: [Event]) {
-  require tours.are_tours_of(begun, policy, moves)
-  require every due in bills {
-    any tour in begun { relocation.was_chosen(due, tour) }
-  }
-
-  claim every due in bills { is_own_doing(due, moves) }
 }

@@ -46,9 +46,6 @@ proof fn one_city_per_name(parts: [Stretch], career: Career, member: Member) {
 
   prove every stretch in parts {
     identical(career.record().policy.city(stretch.place.city.name), some(stretch.place.city))
-  } by {
-    prove identical(career.place_on(member, stretch.period.from), some(stretch.place))
-    prove identical(career.record().place(member, stretch.period.from), some(stretch.place))
   }
 }
 
@@ -58,10 +55,6 @@ proof fn rows_are_days(rows: [Stay], whole: [Stretch], career: Career, member: M
   require rows.size == whole.size and every at, row in rows { row.shows(whole[at]) }
 
   claim are_days_of(rows, member, career.record(), on)
-
-  prove every day: Day {
-    identical(career.place_on(member, day), career.record().place(member, day))
-  }
 
   prove every day: Day {
     rows.count(row => row.has(day)) == ledger.times_counted(whole, day)
