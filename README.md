@@ -68,24 +68,40 @@ in date order. An event has a date, `on`, and a `type`.
 
 ## What's proved
 
-- Each day of service is counted exactly once, in one city, at the grade that the city had that day.
-  A person's weighted time is the sum of the weights of their days abroad.
+These hold of what `Standing` and `Statement` return, for every policy, history and date. The claims
+read the history by [src/record.stet](src/record.stet), which says what each event means.
+
+- A history is accepted exactly when it makes sense by the rules in NOTES.md, and so is a policy's
+  draft. A policy has its draft's terms, and gives a city on each day its latest grade by then.
+- Each day from the first posting up to the separation has exactly one place: the city of any
+  temporary duty, or else of any evacuation, or else the post. No other day has one.
 - A dependent's days are just those from their arrival until their departure, an evacuation, a new
   posting or a separation, and they count at the post.
-- Trips earned and the time toward the next add up to the weighted time, with no whole trip held back.
-- A repayment arises only if the employee both asked for a move and chose to end that tour. The
+- A statement has each of a person's days in exactly one row, with that day's city, reason, grade and
+  weight.
+- Each person's weighted time is the sum of the weights of their own days abroad. Their trips and the
+  time toward the next add up to it, with no whole trip held back.
+- Each posting begins one tour, which the very next posting or separation ends. A standing shows the
+  latest tour, and where the employee is that day.
+- A repayment arises only if the employee both asked for that tour's move and chose to end it. The
   cost of an ordered move is never repayable.
-- What's repayable is never more than the move cost, never rises with time, and is nothing once
-  rotation is due.
-- Rotation is due on the first day that a tour abroad has reached the limit of its post's grade.
-- The grades that may be requested are those that the credit reaches. There's always one, and more
-  credit never closes one.
+- What's repayable is exactly what NOTES.md says, to the cent, and all that has fallen due is listed
+  once. It's never more than the move cost, never rises during a tour, and is nothing once rotation
+  is due.
+- Rotation is due on the first day that a tour abroad has reached the limit of its post's grade, and
+  the days left are counted to it.
+- Hardship credit is the part of the weight above 1, for each day abroad in the last `credit_months`.
+  The grades that may be requested are those that it reaches. There's always one, and more credit
+  never closes one.
+- No input makes the command, or the library as it calls it, overflow or panic. That doesn't cover
+  running out of memory.
 
 ## What's only tested
 
-A model that lives through a career a day at a time checks whole standings, on generated histories.
-That covers loading each city's grades from the policy, which city an event sends someone to, which
-move ends which tour, the exact amount to repay, which days are recent enough for credit, and putting
-the proved figures into a standing.
-It and the examples check which histories are refused. Examples cover reading the files, the rows
-of `days` and the printed reports. Overflow and indexes that aren't proved safe are checked at run time.
+The proofs begin with a `Draft` and an `Employee`, and end with a `Standing` or a `Statement`. On
+either side, examples cover reading the JSON files, the printed reports, their JSON and the exit
+codes. They also cover which fault a refusal names, and that one refusal holds back the whole report.
+
+A model that lives through a career a day at a time, and shares nothing with the claims, checks whole
+standings and statements on generated histories. Only tests show that a statement's rows are in date
+order, and that like days next to each other share a row.
