@@ -14,7 +14,11 @@ pub type DayCount = Int where first_day - last_day <= it <= last_day - first_day
 pub data Period { from: Day, until: Day }
 
 // Every day that comes before `day`.
-pub fn Period.before(day: Day) -> Period { Period { from: first_day, until: day } }
+pub fn Period.before(day: Day) -> Period {
+  claim every other: Day { (result.from <= other < result.until) == (other < day) }
+
+  Period { from: first_day, until: day }
+}
 
 pub fn Period.has(self, day: Day) -> Bool { @from <= day < @until }
 
