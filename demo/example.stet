@@ -1,8 +1,6 @@
 // Calls the library directly, with a history that's built in code.
+import postings { Employee, Event, Policy, Posting, Standing }
 import time { Date }
-import /src/history { Employee, Event, Posting }
-import /src/policy { Policy }
-import /src/standing { Standing }
 
 const policy_json: Str = embed "policy.json"
 
