@@ -36,6 +36,9 @@ file or a clock. Start from [demo/example.stet](demo/example.stet):
 
     stet build demo/example.stet -o tmp/example && tmp/example
 
+In another project, run `stet add DIR board/postings`, where DIR is this folder, and write
+`import board/postings`. [postings.stet](postings.stet) lists all that it can use.
+
 ## The policy
 
 See [demo/policy.json](demo/policy.json).
@@ -93,8 +96,8 @@ read the history by [src/record.stet](src/record.stet), which says what each eve
 - Hardship credit is the part of the weight above 1, for each day abroad in the last `credit_months`.
   The grades that may be requested are those that it reaches. There's always one, and more credit
   never closes one.
-- No input makes the command, or the library as it calls it, overflow or panic. That doesn't cover
-  running out of memory.
+- No input makes the command or the library overflow or panic. That doesn't cover running out of
+  memory.
 
 ## What's only tested
 

@@ -40,7 +40,7 @@ pub fn Event.new(on: StartDate, take change: Change) -> Event {
 // A posting or a separation. These are the only events that begin or end a tour.
 pub data Move { on: StartDate, initiator: Initiator }
 
-pub fn Event.move(self) -> Move? {
+internal fn Event.move(self) -> Move? {
   claim every move: Move { (result == move) == @is_move(move) }
 
   match @change.value {
@@ -50,7 +50,7 @@ pub fn Event.move(self) -> Move? {
   }
 }
 
-pub spec fn Event.is_move(self, move: Move) -> Bool {
+internal spec fn Event.is_move(self, move: Move) -> Bool {
   @on == move.on
     and ((@change.value is :posting(posting) and posting.initiator == move.initiator)
       or (@change.value is :separation(separation) and separation.initiator == move.initiator))

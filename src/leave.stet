@@ -21,7 +21,7 @@ pub fn earned(career: Career, member: Member, today: Day, price: TripPrice) -> L
 }
 
 // The time is the member's own. None of it is lost or made up, and no whole trip is held back.
-pub spec fn Leave.is_earned_by(
+internal spec fn Leave.is_earned_by(
   self,
   member: Member,
   recorded: Record,

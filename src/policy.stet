@@ -55,7 +55,7 @@ Problem is Shown {
   }
 }
 
-pub fn Policy.new(draft: Draft) -> Policy {
+pub fn Policy.new(draft: Draft) -> Policy fails Problem {
   claim succeeds == draft.is_consistent()
   claim if succeeds { draft.has_terms_of(result) }
   claim if succeeds {
@@ -112,9 +112,11 @@ fn Draft.city(self, name: Name, gradings: Map<Date, Name>) -> City {
   City { name, is_home: name == @home, grades }
 }
 
-pub fn Policy.from_json(source: [u8]) -> Policy { Policy(json.decode_strict<Draft>(source)) }
+pub fn Policy.from_json(source: [u8]) -> Policy fails Problem | json.Error {
+  Policy(json.decode_strict<Draft>(source))
+}
 
-pub fn Policy.city(self, name: Name) -> Frozen<City>? {
+internal fn Policy.city(self, name: Name) -> Frozen<City>? {
   claim if result is some(city) { city.name == name }
 
   @cities.get(name)

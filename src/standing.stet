@@ -1,11 +1,11 @@
-// The library's front door: where an employee stands on a given day.
+// Where an employee stands on a given day.
 part proofs/standing
 
 import json { Json }
 import time { Date }
 import ./assignment { Reason }
 import ./calendar { Day, DayCount }
-import ./career { Career, past_is_a_prefix }
+import ./career { Career, Refusal, past_is_a_prefix }
 import ./history { Employee, Event, Money, Move }
 import ./leave { Leave }
 import ./policy { Credit, Name, Policy }
@@ -47,7 +47,7 @@ Service is Json { tag = :member("status") }
 
 // The standing on the morning of `on`: its events have happened, and the day isn't served yet. It
 // fails with a `career.Refusal` if any of the history makes no sense, even a part after that day.
-pub fn Standing.new(policy: Policy, employee: Employee, on: Date) -> Standing {
+pub fn Standing.new(policy: Policy, employee: Employee, on: Date) -> Standing fails Refusal {
   spec recorded = Record(policy, employee)
 
   claim succeeds == record.is_valid(policy, employee)

@@ -5,7 +5,7 @@ import json { Json }
 import time { Date }
 import ./assignment { Member, Reason }
 import ./calendar { Day, Period }
-import ./career { Career }
+import ./career { Career, Refusal }
 import ./history { Employee }
 import ./ledger { Stretch }
 import ./policy { Name, Policy, WeightedDays }
@@ -28,7 +28,7 @@ pub data Stay {
 Statement is Json
 
 // Lists the days before `on`. It fails with a `career.Refusal` if the history makes no sense.
-pub fn Statement.new(policy: Policy, employee: Employee, on: Date) -> Statement {
+pub fn Statement.new(policy: Policy, employee: Employee, on: Date) -> Statement fails Refusal {
   spec recorded = Record(policy, employee)
 
   claim succeeds == record.is_valid(policy, employee)
