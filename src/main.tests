@@ -150,6 +150,18 @@ test "every refused history is named, and nothing is reported" with scenarios {
   })
 }
 
+test "a bad field in one history doesn't hide a fault in another" with scenarios {
+  stderr = """
+    postings: employee 1, Mere Tane: event 3, on 2024-09-01: Oslo isn't among the policy's cities
+    postings: employee 2, Tom Reid: "[1].events[0].cost": must be at least 0
+
+    """
+  with_demo(() => {
+    write_file("s", demo_staff.replace("Jakarta", "Oslo").replace("12000", "-1"))
+    expect run_command("standing p s --on 2026-03-01") == CommandResult { exit_code: 1, stderr }
+  })
+}
+
 test "one refused history holds back the good ones, in every report" with scenarios {
   command = "{each("standing", "days")} p s --on 2026-03-01{each("", " --json")}"
   stderr = "postings: employee 1, Mere Tane: Sam is listed twice as a dependent\n"
