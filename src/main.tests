@@ -162,6 +162,48 @@ test "a bad field in one history doesn't hide a fault in another" with scenarios
   })
 }
 
+const sound_history: Str = `{"name":"Ana","events":[{"on":"2025-01-01","type":"posting","city":"London","initiator":"employer"}]}`
+
+// Ways to spoil that history, and the part of it that the refusal has to point to.
+table Slip    | before: Str               | after: Str                   | clue: Str {
+  bad_city    | "London"                  | "Oslo"                       | "Oslo"
+  too_early   | "2025"                    | "2005"                       | "2005-01-01"
+  bad_date    | "01-01"                   | "02-30"                      | "events[0].on"
+  bad_type    | "posting"                 | "transfer"                   | "events[0].type"
+  bad_cost    | `"city"`                  | `"cost":-1,"city"`           | "events[0].cost"
+  missing     | `,"initiator":"employer"` | ""                           | "events[0].initiator"
+  unknown     | `"city"`                  | `"fare":1,"city"`            | "events[0].fare"
+  repeated    | `"city"`                  | `"city":"Oslo","city"`       | "events[0].city"
+  null_family | `"events"`                | `"dependents":null,"events"` | "dependents"
+}
+
+test "each history with any kind of fault has one line, and no other has" (slips: List<Slip?>)
+    with scenarios {
+  var histories = List<Text>(), faults = List<(Int, Slip)>()
+  for at, drawn in slips {
+    if drawn is some(slip) {
+      histories.push(sound_history.replace(slip.before, slip.after))
+      faults.push((at + 1, slip))
+    } else {
+      histories.push(sound_history)
+    }
+  }
+
+  with_demo(() => {
+    write_file("s", "[{histories.join(",")}]")
+    outcome = run_command("standing p s --on 2026-03-01 --json")
+    expect outcome.exit_code == if faults.is_empty() { 0 } else { 1 }
+    expect outcome.stdout.lines().size == if faults.is_empty() { slips.size } else { 0 }
+
+    lines = outcome.stderr.lines()
+    expect lines.size == faults.size
+    for at, (number, slip) in faults {
+      expect lines[at].starts_with("postings: employee {number}, Ana: ")
+      expect lines[at].contains(slip.clue)
+    }
+  })
+}
+
 test "one refused history holds back the good ones, in every report" with scenarios {
   command = "{each("standing", "days")} p s --on 2026-03-01{each("", " --json")}"
   stderr = "postings: employee 1, Mere Tane: Sam is listed twice as a dependent\n"
