@@ -57,5 +57,8 @@ Refusals
   the city of the current post; if it ends something that isn't going on; or if a dependent arrives
   twice, or at an evacuated post. Names must match exactly, and unknown fields are refused.
 - If any history is refused, the command names the first fault in each, and reports on nobody.
+  Its fields are read before its events are checked. Employees and events are numbered from 1, but
+  a field's path, such as `[0].events[2].cost`, counts from 0.
+- A staff file is refused as a whole if it isn't a list in JSON, or has 1 GiB or more.
 - So that every total and date can be written, a weight is 1 to 1,000,000, a term is at most 1,200
   months, and events come before the year 9900. Weights, credit and money have two decimal places.

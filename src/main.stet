@@ -3,12 +3,12 @@ must not panic
 
 import cli
 import io
-import json
+import json { Json }
 import system
 import time { Date }
 import ./career { Refusal }
 import ./history { Employee }
-import ./policy { Policy }
+import ./policy { Name, Policy }
 import ./report
 import ./standing { Standing }
 import ./statement { Statement }
@@ -37,20 +37,36 @@ fn read_file(file: cli.File) -> List<u8> {
   io.read(file.path()) catch e { fail Failure.unreadable("{e}") }
 }
 
+// Leaves each history to be read by itself, so that a fault in one can't hide one in another.
+const list_only = json.Options { max_depth: 1, keep_deeper_raw: true }
+
+data Named is Json { name: Name }
+
+// Says whose history is refused, by name too if that much of it can be read.
+fn identify(number: Int, written: json.Node) -> Text {
+  named = written.decode<Named>() catch _ { return "employee {number}" }
+  "employee {number}, {named.name}"
+}
+
 // Words every employee's answer, or else names every history that's refused. A report with people
 // missing could be taken for a whole one.
 fn report_staff(query: Query, describe: fn(Policy, Employee) -> Text fails Refusal) -> Text {
   policy_json = read_file(query.policy)
   staff_json = read_file(query.staff)
   terms = Policy.from_json(policy_json) catch e { fail Failure.refused(["policy: {e}"]) }
-  staff = json.decode_strict<List<Employee>>(staff_json) catch e {
-    fail Failure.refused(["staff: {e}"])
-  }
+  staff = json.parse_with(staff_json, list_only) catch e { fail Failure.refused(["staff: {e}"]) }
+  histories = staff.root().items() catch e { fail Failure.refused(["staff: {e}"]) }
 
   var answers = List<Text>(), refusals = List<Text>()
-  for at, employee in staff {
-    answers.push(describe(terms, employee)) catch e {
-      refusals.push("employee {at + 1}, {employee.name}: {e}")
+  for at, written in histories.list() {
+    answers.push(describe(terms, written.decode_strict<Employee>())) catch failure {
+      why = match failure {
+        Refusal(refusal) => "{refusal}"
+        // The error's own text is for logs, and hides the name of an unknown field.
+        json.Error(e) => "\"{e.path}\": {e.reason}"
+      }
+
+      refusals.push("{identify(at + 1, written)}: {why}")
     }
   }
 

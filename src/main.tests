@@ -216,27 +216,41 @@ test "one refused history holds back the good ones, in every report" with scenar
 // A default for any of these would decide who pays, or how much.
 test "a move with no initiator, or with an unclear cost, is refused" with scenarios {
   (before, after, why) = each(
-    (`"initiator": "employer", `, "", `"[0].events[0].initiator": is needed`),
+    (`"initiator": "employer", `, "", `1, Mere Tane: "[0].events[0].initiator": is needed`),
     (
       `"separation", "initiator": "employee"`,
       `"separation"`,
-      `"[1].events[1].initiator": is needed`,
+      `2, Tom Reid: "[1].events[1].initiator": is needed`,
     ),
     (
       `"cost": 12000`,
       `"costs": 12000`,
-      `"[1].events[0]": line 22: costs isn't allowed here. Did you mean cost?`,
+      `2, Tom Reid: "[1].events[0].costs": isn't allowed here. Did you mean cost?`,
     ),
     (
       `"cost": 12000`,
       `"cost": 12000.001`,
-      `"[1].events[0].cost": must have at most 2 digits after the point`,
+      `2, Tom Reid: "[1].events[0].cost": must have at most 2 digits after the point`,
     ),
   )
   with_demo(() => {
     write_file("s", demo_staff.replace(before, after))
     expect run_command("standing p s --on 2026-03-01")
-      == CommandResult { exit_code: 1, stderr: "postings: staff: {why}\n" }
+      == CommandResult { exit_code: 1, stderr: "postings: employee {why}\n" }
+  })
+}
+
+test "a file that isn't a list of named histories is refused" with scenarios {
+  (staff, why) = each(
+    ("[", "staff: must be JSON, but ends too soon"),
+    (`{}`, "staff: must be a list"),
+    ("[1]", `employee 1: "[0]": must be an object`),
+    (`[{"name":" ","events":[]}]`, `employee 1: "[0].name": can't be blank`),
+  )
+  with_demo(() => {
+    write_file("s", staff)
+    expect run_command("standing p s --on 2026-03-01")
+      == CommandResult { exit_code: 1, stderr: "postings: {why}\n" }
   })
 }
 
@@ -246,7 +260,7 @@ test "a bad file or option" with scenarios {
     write_file("homeless", samples.policy_json.replace(`"home": "Wellington"`, `"home": "Oslo"`))
     expect run_command("standing p negative --on 2026-03-01") == CommandResult {
       exit_code: 1,
-      stderr: "postings: staff: \"[0].events[0].cost\": must be at least 0\n",
+      stderr: "postings: employee 1, Mere Tane: \"[0].events[0].cost\": must be at least 0\n",
     }
 
     expect run_command("standing homeless s --on 2026-03-01") == CommandResult {
