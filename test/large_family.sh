@@ -1,0 +1,33 @@
+#!/bin/sh
+# One record with a long list of dependents mustn't hold up everyone's report.
+set -eu
+
+cat > policy.json <<'END'
+{
+  "home": "Home", "weighted_days_per_trip": 1, "repayment_months": 1, "credit_months": 1,
+  "grades": { "X": { "weight": 1, "tour_months": 1 } },
+  "cities": { "Home": {}, "Lima": { "0000-01-01": "X" } }
+}
+END
+
+# A dependent arrives in each of 1,500 years.
+awk 'BEGIN {
+  printf "[{\"name\":\"Ana\",\"dependents\":[\"D1\""
+  for (year = 2; year <= 1500; year++) printf ",\"D%d\"", year
+  printf "],\"events\":["
+  printf "{\"on\":\"0000-01-01\",\"type\":\"posting\",\"city\":\"Lima\",\"initiator\":\"employer\"}"
+  for (year = 1; year <= 1500; year++) {
+    printf ",{\"on\":\"%04d-01-01\",\"type\":\"arrival\",\"name\":\"D%d\"}\n", year, year
+  }
+  print "]}]"
+}' > staff.json
+
+# Each run needs about a second of CPU time.
+ulimit -t 15
+
+"$PROGRAM" standing policy.json staff.json --on 1500-01-08 > out
+test "$(grep -c '^  D.* (at post)' out)" = 1500
+grep -q '^  D1500 (at post)  7 earned' out
+
+"$PROGRAM" days policy.json staff.json --on 1500-01-08 > out
+test "$(grep -c 'at post' out)" = 1501
