@@ -6,7 +6,8 @@ pub data Entry<T: Owned> { from: Day, value: T }
 // A run of days that all have the same value.
 pub data Span<T: Owned> { period: Period, value: T }
 
-pub type Timeline<T: Owned + Copy> { pub readonly entries: List<Entry<T>> }
+// A value may be as large as a whole family, so a timeline lends it and never copies it.
+pub type Timeline<T: Owned> { pub readonly entries: List<Entry<T>> }
   claim every later in 0..@entries.size {
     every earlier in 0..later { @entries[earlier].from <= @entries[later].from }
   }
