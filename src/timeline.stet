@@ -4,7 +4,7 @@ import ./calendar { Day, Period }
 pub data Entry<T: Owned> { from: Day, value: T }
 
 // A run of days that all have the same value.
-pub data Span<T: Owned> { period: Period, value: T }
+pub data Span<T: Owned> { period: Period, value: read T }
 
 // A value may be as large as a whole family, so a timeline lends it and never copies it.
 pub type Timeline<T: Owned> { pub readonly entries: List<Entry<T>> }
@@ -36,7 +36,7 @@ pub fn Timeline.changes_by(self, day: Day) -> Int {
 }
 
 // The value that the latest change on or before `day` gave.
-pub fn Timeline.on(self, day: Day) -> T? {
+pub fn Timeline.on(self, day: Day) -> read T? {
   claim (result is not none) == @has_begun(day)
   claim every at, entry in @entries {
     if entry.from <= day and (at + 1 == @entries.size or day < @entries[at + 1].from) {
