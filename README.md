@@ -76,6 +76,8 @@ read the history by [src/record.stet](src/record.stet), which says what each eve
 
 - A history is accepted exactly when it makes sense by the rules in NOTES.md, and so is a policy's
   draft. A policy has its draft's terms, and gives a city on each day its latest grade by then.
+- A refusal of a history names the first dependent who's listed twice, or the first event that makes
+  no sense, with its number and date.
 - Each day from the first posting up to the separation has exactly one place: the city of any
   temporary duty, or else of any evacuation, or else the post. No other day has one.
 - A dependent's days are just those from their arrival until their departure, an evacuation, a new
@@ -103,7 +105,8 @@ read the history by [src/record.stet](src/record.stet), which says what each eve
 
 The proofs begin with a `Draft` and an `Employee`, and end with a `Standing` or a `Statement`. On
 either side, examples cover reading the JSON files, the printed reports, their JSON and the exit
-codes. They also cover which fault a refusal names, and that one refusal holds back the whole report.
+codes. They also cover the reason that's given for refusing an event or a policy. Generated staff
+files show that the command names every refused history, and then reports on nobody.
 
 A model that lives through a career a day at a time, and shares nothing with the claims, checks whole
 standings and statements on generated histories. Only tests show that a statement's rows are in date

@@ -61,6 +61,7 @@ Refusal is Shown {
 
 pub fn Career.new(policy: Policy, take employee: Employee) -> Career {
   claim succeeds == record.is_valid(policy, old employee)
+  claim if fails refusal { refusal.is_first_fault_of(policy, old employee) }
   claim if succeeds { identical(result.record(), Record(policy, old employee)) }
 
   var dependents = Set<Name>()
@@ -99,6 +100,11 @@ pub fn Status.place_of(self, member: Member) -> Place? {
 fn replay(policy: Policy, dependents: Set<Name>, events: [Event]) -> Timeline<Status> {
   claim succeeds == every at, event in events {
     record.can_follow(event, events[..at], policy, dependents.keys())
+  }
+
+  claim if fails refusal {
+    refusal is :bad_event(number, on, _)
+      and is_first_bad_event(number, on, events, policy, dependents.keys())
   }
 
   claim if succeeds {
@@ -188,4 +194,31 @@ fn graded_city(policy: Policy, name: Name, day: Day) -> Frozen<City> {
 
 pub spec fn Status.is_graded_by(self, day: Day) -> Bool {
   if self is :serving(assignment) { assignment.is_graded_by(day) } else { true }
+}
+
+// A refusal never sends the personnel team to mend the wrong dependent or the wrong event.
+internal spec fn Refusal.is_first_fault_of(self, policy: Policy, employee: Employee) -> Bool {
+  names = employee.dependents
+  match self {
+    :repeated_dependent(repeated) => any at, name in names {
+      name == repeated and names[..at].has(name) and record.has_no_repeats(names[..at])
+    }
+    :bad_event(number, on, _) => is_first_bad_event(number, on, employee.events, policy, names)
+  }
+}
+
+spec fn is_first_bad_event(
+  number: Int,
+  on: Date,
+  events: [Event],
+  policy: Policy,
+  dependents: [Name],
+) -> Bool {
+  bad = number - 1
+  0 <= bad < events.size
+    and events[bad].on == on
+    and not record.can_follow(events[bad], events[..bad], policy, dependents)
+    and every at in 0..bad {
+      record.can_follow(events[at], events[..at], policy, dependents)
+    }
 }

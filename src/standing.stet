@@ -51,6 +51,7 @@ pub fn Standing.new(policy: Policy, employee: Employee, on: Date) -> Standing fa
   spec recorded = Record(policy, employee)
 
   claim succeeds == record.is_valid(policy, employee)
+  claim if fails refusal { refusal.is_first_fault_of(policy, employee) }
   claim if succeeds { result.name == employee.name and result.on == on }
   claim if succeeds { result.has_each_members_leave(recorded, employee.dependents) }
   claim if succeeds { result.service.follows(recorded, on) }

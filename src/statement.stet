@@ -32,6 +32,7 @@ pub fn Statement.new(policy: Policy, employee: Employee, on: Date) -> Statement 
   spec recorded = Record(policy, employee)
 
   claim succeeds == record.is_valid(policy, employee)
+  claim if fails refusal { refusal.is_first_fault_of(policy, employee) }
   claim if succeeds {
     result.name == employee.name
       and are_days_of(result.stays, :employee, recorded, on)
