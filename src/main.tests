@@ -38,6 +38,35 @@ test "the demo's standings" with scenarios {
   })
 }
 
+// Here the post isn't where the employee is, and the latest move has no cost written.
+test "the standing of an evacuee who has left two posts early" with scenarios {
+  staff = """
+    [\{ "name": "Ana", "events": [
+      \{ "on": "2021-01-01", "type": "posting", "city": "London", "initiator": "employee", "cost": 1000 },
+      \{ "on": "2022-01-01", "type": "posting", "city": "Jakarta", "initiator": "employee", "cost": 3000 },
+      \{ "on": "2023-01-01", "type": "posting", "city": "Port Moresby", "initiator": "employee" },
+      \{ "on": "2023-01-11", "type": "evacuation", "city": "Singapore" }
+    ] }]
+    """
+  stdout = """
+    Employee         Ana
+    Standing on      2023-01-21
+    Post             Port Moresby, since 2023-01-01
+    Now in           Singapore, grade A (evacuated)
+    Must rotate      2024-07-01 (527 days left)
+    May request      B, C, D (hardship credit 101.25)
+    Still repayable  0.00
+    Fell due         500.00 on leaving London, 2022-01-01
+    Fell due         1,500.00 on leaving Jakarta, 2023-01-01
+    Home trips       1 earned, and 311.25 weighted days toward the next
+
+    """
+  with_demo(() => {
+    write_file("s", staff)
+    expect run_command("standing p s --on 2023-01-21") == CommandResult { stdout }
+  })
+}
+
 test "the demo's days, which another member's arrival doesn't split" with scenarios {
   stdout = """
     Who        From        Through     City     Why      Grade  Days  Weighted
