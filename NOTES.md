@@ -9,7 +9,19 @@
 3. **What decides the grades that someone may request?** The spec gives no rule. Here, recent
    hardship earns credit, and the policy says how much credit each grade takes.
 4. **Does a family follow the employee by itself?** No. After each posting and each evacuation, a
-   dependent earns nothing until their arrival is recorded.
+   dependent earns nothing until their arrival is recorded. One who stays on at the old post, say to
+   finish a school year, earns nothing there, and recording their departure from it is refused.
+5. **Should someone pay for asking to leave an evacuated post?** They do now, though the employer
+   has already ordered them out of it. An evacuation could waive the cost for as long as it lasts.
+6. **Can a tour be extended or renewed?** Not now: a posting to the current post is refused, so
+   whoever stays on is shown as overdue. But a posting elsewhere and back on one day is accepted,
+   and begins a new tour. An event for an extension could replace that.
+7. **Does temporary duty have a limit?** It has none of its own, so someone who's posted at home
+   can spend years on duty in the hardest city, and never be due to rotate.
+8. **Should a standing take off trips taken and money paid back?** The spec's history has neither,
+   so it shows all that was earned and all that fell due. Balances would take two more events.
+9. **Should a standing for a past day use regradings that came after it?** Its rotation date does,
+   so an old report can change when it's run again. Otherwise a planned regrading gives no warning.
 
 ## Rules that must always hold
 1. Each day of my service belongs to exactly one post, at the grade that it had on that day.
