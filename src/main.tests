@@ -1,6 +1,7 @@
 // These tests run the real main on a simulated machine.
 import server/scenarios { CommandResult, run_command, write_file }
-import ./samples
+import ./history { Event }
+import ./samples { arrives, ordered, requested }
 
 const demo_staff: Str = embed "../demo/staff.json"
 
@@ -300,5 +301,93 @@ test "a bad file or option" with scenarios {
     expect run_command("standing p x --on 2026-03-01")
       == CommandResult { exit_code: 2, stderr: "postings: \"x\": no such file or folder\n" }
     expect run_command("standing p s --on 2026-02-30").exit_code == 2
+  })
+}
+
+// Unlike the demo's policy, this regrades no city, and grade B takes no credit.
+const steady_policy = """
+  \{
+    "home": "Wellington", "weighted_days_per_trip": 540, "repayment_months": 24, "credit_months": 60,
+    "grades": \{
+      "A": \{ "weight": 1, "tour_months": 48, "credit_to_request": 300 },
+      "B": \{ "weight": 1.25, "tour_months": 36 },
+      "D": \{ "weight": 2, "tour_months": 18 }
+    },
+    "cities": \{
+      "Wellington": \{ "2015-01-01": "A" }, "London": \{ "2015-01-01": "A" },
+      "Jakarta": \{ "2015-01-01": "B" }, "Port Moresby": \{ "2015-01-01": "D" }
+    }
+  }
+  """
+
+fn with_staff(staff: List<Employee>, scene: fn()) {
+  scenarios.run(
+    main,
+    autostart: false,
+    files: [("p", steady_policy), ("s", json.encode(staff))],
+    scene,
+  )
+}
+
+test "a posting away and back on one day is refused" with scenarios {
+  events = [
+    ordered("2025-01-01", "Port Moresby"),
+    ordered("2026-06-30", "London"),
+    ordered("2026-06-30", "Port Moresby"),
+  ]
+  stderr = "postings: employee 1, Ana: event 3, on 2026-06-30: "
+    + "that city was the employee's post on the day before\n"
+  command = "{each("standing", "days")} p s --on 2026-08-01"
+  with_staff([Employee { name: "Ana", events }], () => {
+    expect run_command(command) == CommandResult { exit_code: 1, stderr }
+  })
+}
+
+test "a posting back is refused whatever comes between, and before its day comes" with scenarios {
+  events = [
+    ordered("2025-01-01", "Port Moresby"),
+    ordered("2026-06-30", "London"),
+    arrives("2026-06-30", "Kai"),
+    requested("2026-06-30", "Wellington"),
+    ordered("2026-06-30", "Port Moresby"),
+  ]
+  stderr = "postings: employee 1, Ana: event 5, on 2026-06-30: "
+    + "that city was the employee's post on the day before\n"
+  with_staff([Employee { name: "Ana", dependents: ["Kai"], events }], () => {
+    expect run_command("standing p s --on 2025-06-01") == CommandResult { exit_code: 1, stderr }
+  })
+}
+
+test "a return after a day elsewhere begins a tour, as do other postings on one day"
+    with scenarios {
+  left: List<Event> = [ordered("2025-01-01", "Port Moresby"), ordered("2026-06-30", "London")]
+  ana = Employee { name: "Ana", events: left + [ordered("2026-07-01", "Port Moresby")] }
+  eru = Employee {
+    name: "Eru",
+    events: left + [ordered("2026-06-30", "Jakarta"), ordered("2026-06-30", "London")],
+  }
+
+  stdout = """
+    Employee         Ana
+    Standing on      2026-08-01
+    Post             Port Moresby, since 2026-07-01
+    Now in           Port Moresby, grade D (at post)
+    Must rotate      2028-01-01 (518 days left)
+    May request      A, B, D (hardship credit 576.00)
+    Still repayable  0.00
+    Home trips       2 earned, and 73.00 weighted days toward the next
+
+    Employee         Eru
+    Standing on      2026-08-01
+    Post             London, since 2026-06-30
+    Now in           London, grade A (at post)
+    Must rotate      2030-06-30 (1,429 days left)
+    May request      A, B, D (hardship credit 545.00)
+    Still repayable  0.00
+    Home trips       2 earned, and 42.00 weighted days toward the next
+
+    """
+  with_staff([ana, eru], () => {
+    expect run_command("standing p s --on 2026-08-01") == CommandResult { stdout }
   })
 }
