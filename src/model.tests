@@ -51,6 +51,7 @@ type Clerk {
   today: Date,
   since: Date,
   post: Town,
+  yesterdays_post: Town? = none,
   bond_cents: Int = 0,
   duty: Town? = none,
   haven: Town? = none,
@@ -132,6 +133,7 @@ fn Clerk.live_one_day(edit self) {
     for child in @family { @child_time[Int(child)] += @level(@post, @today).weight }
   }
 
+  @yesterdays_post = @post
   @today = days_after(@today, 1)
 }
 
@@ -164,7 +166,8 @@ fn Clerk.close_tour(edit self, initiator: Initiator) {
 fn Clerk.accepts(self, action: Action) -> Bool {
   if @has_left { return false }
   match action {
-    :post(town, _, _) | :send(town) | :evacuate(town) => town != @post
+    :post(town, _, _) => town != @post and @yesterdays_post != town
+    :send(town) | :evacuate(town) => town != @post
     :recall => @duty is not none
     :reopen => @haven is not none
     :arrive(child) => @haven is none and not @family.has(child)
@@ -360,4 +363,14 @@ test "they agree on every run of three events" {
   then_wait = each(0, 20)
   steps = [each(actions), each(actions), each(actions)].map(action => Step { action, then_wait })
   compare(:suva, steps, [Regrading { day: 35, town: :suva, level: :hard }])
+}
+
+test "they agree on every run of three postings, on one day or a day apart" {
+  towns: List<Town> = [:home, :suva, :dili]
+  postings = [each(towns), each(towns), each(towns)].map(town => Step {
+    action: :post(town, :employee, 999),
+    then_wait: each(0, 1),
+  })
+
+  compare(:suva, [Step { action: :arrive(:ben), then_wait: each(0, 1) }] + postings, [])
 }

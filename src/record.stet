@@ -74,6 +74,11 @@ pub spec fn post_after(past: [Event]) -> Name? {
   }
 }
 
+// The post that the last of a day's events leaves the employee with.
+pub spec fn post_on(events: [Event], day: Int) -> Name? {
+  post_after(events.filter(event => event.on.day_number() <= day))
+}
+
 pub spec fn duty_after(past: [Event]) -> Name? {
   last = past.last() else return none
   match last.change.value {
@@ -153,7 +158,8 @@ pub spec fn can_follow(event: Event, past: [Event], policy: Policy, dependents: 
       and is_graded(policy, to.city, day)
 
   match event.change.value {
-    :posting(to) => to.city != post and is_graded(policy, to.city, day)
+    :posting(to) =>
+      to.city != post and post_on(past, day - 1) != to.city and is_graded(policy, to.city, day)
     :temporary_duty(to) | :evacuation(to) => to.city != post and is_graded(policy, to.city, day)
     :temporary_duty_end => duty_after(past) is not none
     :evacuation_end => haven_after(past) is not none

@@ -85,6 +85,27 @@ pub fn Standing.new(policy: Policy, employee: Employee, on: Date) -> Standing fa
   }
 }
 
+// Someone whose post is the same as on the day before is on the same tour, with the same limit.
+pub proof fn staying_never_restarts_a_tour(
+  policy: Policy,
+  employee: Employee,
+  on: Date,
+  next: Date,
+) {
+  require record.is_valid(policy, employee) and next.day_number() == on.day_number() + 1
+
+  claim if Standing(policy, employee, on).service is :serving(earlier)
+      and Standing(policy, employee, next).service is :serving(later)
+      and later.post == earlier.post {
+    later.since == earlier.since and later.rotation?.due == earlier.rotation?.due
+  }
+
+  if Standing(policy, employee, on).service is :serving(earlier)
+      and Standing(policy, employee, next).service is :serving(later) {
+    same_post_means_same_terms(policy, employee, earlier, on, later, next)
+  }
+}
+
 fn service(policy: Policy, career: Career, begun: [Tour], on: Date) -> Service {
   spec moves = career.record().moves_by(on.day_number())
 
