@@ -14,8 +14,7 @@
 5. **Should someone pay for asking to leave an evacuated post?** They do now, though the employer
    has already ordered them out of it. An evacuation could waive the cost for as long as it lasts.
 6. **Can a tour be extended or renewed?** Not now: a posting to the current post is refused, so
-   whoever stays on is shown as overdue. But a posting elsewhere and back on one day is accepted,
-   and begins a new tour. An event for an extension could replace that.
+   whoever stays on is shown as overdue.
 7. **Does temporary duty have a limit?** It has none of its own, so someone who's posted at home
    can spend years on duty in the hardest city, and never be due to rotate.
 8. **Should a standing take off trips taken and money paid back?** The spec's history has neither,
@@ -31,6 +30,7 @@
 5. I never have to repay more than my move cost, and staying longer never raises the amount.
 6. I'm due to rotate on the first day that my tour has reached its limit, and no sooner.
 7. There's always a grade that I may request, and more hardship credit never takes one away.
+8. My tour's limit never starts again unless I was posted somewhere else for at least a day.
 
 ## Other rules
 Days
@@ -68,6 +68,8 @@ Refusals
 - An event is refused if it names an unlisted dependent, a city that has no grade on that day, or
   the city of the current post; if it ends something that isn't going on; or if a dependent arrives
   twice, or at an evacuated post. Names must match exactly, and unknown fields are refused.
+- A posting is also refused if its city was the employee's post on the day before, whoever wanted it
+  and whatever events come between.
 - If any history is refused, the command names the first fault in each, and reports on nobody.
   Its fields are read before its events are checked. Employees and events are numbered from 1, but
   a field's path, such as `[0].events[2].cost`, counts from 0.

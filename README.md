@@ -69,6 +69,10 @@ in date order. An event has a date, `on`, and a `type`.
 
 `initiator` is `employer` for a move that was ordered, and `employee` for one that was asked for.
 
+A posting is refused if its city is the employee's post, or was on the day before, so a posting away
+and back on one day can't restart a tour. That's as far as the check goes: a return after a single
+day posted elsewhere is accepted, and begins a new tour with its full limit.
+
 ## What's proved
 
 These hold of what `Standing` and `Statement` return, for every policy, history and date. The claims
@@ -95,6 +99,7 @@ read the history by [src/record.stet](src/record.stet), which says what each eve
   is due.
 - Rotation is due on the first day that a tour abroad has reached the limit of its post's grade, and
   the days left are counted to it.
+- Someone whose post is the same as on the day before has the same tour, with the same rotation date.
 - Hardship credit is the part of the weight above 1, for each day abroad in the last `credit_months`.
   The grades that may be requested are those that it reaches. There's always one, and more credit
   never closes one.

@@ -31,6 +31,7 @@ pub type Problem =
   | out_of_order
   | not_yet_posted
   | separated
+  | same_day_return
   | conflict(Conflict)
 
 Problem is Shown {
@@ -42,6 +43,7 @@ Problem is Shown {
       :out_of_order => "it's dated before the event above it"
       :not_yet_posted => "a history has to begin with a posting"
       :separated => "the employee has already left the service"
+      :same_day_return => "that city was the employee's post on the day before"
       :conflict(conflict) => conflict.message
     }
   }
@@ -145,10 +147,22 @@ fn replay(policy: Policy, dependents: Set<Name>, events: [Event]) -> Timeline<St
       fail Refusal.bad_event(at + 1, event.on, problem)
     }
 
+    proof post_before(statuses, policy, events[..at], day)
+    if is_same_day_return(event, statuses) {
+      fail Refusal.bad_event(at + 1, event.on, :same_day_return)
+    }
+
     statuses.change(day, status)
   }
 
   statuses
+}
+
+// A posting to the post of the day before would start its limit again, with no day spent elsewhere.
+fn is_same_day_return(event: Event, statuses: Timeline<Status>) -> Bool {
+  :posting(to) = event.change.value else return false
+  day_before = Day.of(event.on.day_number() - 1) else return false
+  statuses.on(day_before) is some(:serving(assignment)) and assignment.post.name == to.city
 }
 
 fn Status.after(take self, event: Event, policy: Policy, dependents: Set<Name>) -> Status {

@@ -57,6 +57,18 @@ proof fn status_on(career: Career, day: Day) {
   past_is_a_prefix(career, day)
 }
 
+proof fn post_before(statuses: Timeline<Status>, policy: Policy, events: [Event], day: Day) {
+  require follows_events(statuses, policy, events)
+
+  claim if Day.of(day - 1) is some(eve) and statuses.on(eve) is some(:serving(assignment)) {
+    record.post_on(events, day - 1) == assignment.post.name
+  } else {
+    record.post_on(events, day - 1) is none
+  }
+
+  if Day.of(day - 1) is some(eve) { happened_first(events, eve, statuses.changes_by(eve)) }
+}
+
 proof fn serving_on(career: Career, day: Day) {
   claim (career.statuses.on(day) is some(:serving(_))) == career.record().is_in_service(day)
 
