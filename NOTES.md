@@ -1,27 +1,5 @@
 # Notes
 
-## Open questions for the owner
-1. **Can the cost of an ordered move ever be repayable?** "A move ordered by the employer never
-   creates a repayment" may mean the move in or the move out. Both are honored, so someone who
-   resigns a week after an ordered move owes nothing.
-2. **Whose days are those of an evacuation or of temporary duty?** They belong to the city where the
-   employee is, at its grade. Some services let evacuees keep the grade of the post that they left.
-3. **What decides the grades that someone may request?** The spec gives no rule. Here, recent
-   hardship earns credit, and the policy says how much credit each grade takes.
-4. **Does a family follow the employee by itself?** No. After each posting and each evacuation, a
-   dependent earns nothing until their arrival is recorded. One who stays on at the old post, say to
-   finish a school year, earns nothing there, and recording their departure from it is refused.
-5. **Should someone pay for asking to leave an evacuated post?** They do now, though the employer
-   has already ordered them out of it. An evacuation could waive the cost for as long as it lasts.
-6. **Can a tour be extended or renewed?** Not now: a posting to the current post is refused, so
-   whoever stays on is shown as overdue.
-7. **Does temporary duty have a limit?** It has none of its own, so someone who's posted at home
-   can spend years on duty in the hardest city, and never be due to rotate.
-8. **Should a standing take off trips taken and money paid back?** The spec's history has neither,
-   so it shows all that was earned and all that fell due. Balances would take two more events.
-9. **Should a standing for a past day use regradings that came after it?** Its rotation date does,
-   so an old report can change when it's run again. Otherwise a planned regrading gives no warning.
-
 ## Rules that must always hold
 1. Each day of my service belongs to exactly one post, at the grade that it had on that day.
 2. A move that my employer ordered never makes me repay anything.
@@ -37,8 +15,11 @@ Days
 - A standing is as of the morning of its date: that day's events have happened, and the day itself
   isn't served yet. A day of travel belongs to the destination.
 - Events on one day happen in the order listed.
+- An employee's days belong to the city where they are, at its grade.
 - Temporary duty comes before an evacuation while both are on. A second one of either moves the
   employee on to its city. Record an evacuation of the family alone as departures.
+- After each posting and each evacuation, a dependent earns nothing until their arrival is recorded.
+  One who stays on at the old post earns nothing there, and their departure from it is refused.
 
 Home trips
 - Each person's time carries over from post to post, and never lapses. Trips taken aren't recorded,
@@ -49,11 +30,13 @@ Rotation and requests
   the end of a month ends on its last day.
 - A regrading moves the rotation date, even if it's dated after the standing, but never to before
   the regrading. A rotation that has fallen due stays due.
-- An overdue employee keeps earning at the post.
+- No event extends a tour. Whoever stays on is overdue, and keeps earning at the post.
+- Temporary duty has no limit of its own, even for someone who's posted at home.
 - Requests go by the credit on the day of the standing. A posting doesn't spend credit, and a
   recorded posting is accepted whatever the credit was.
 
 Relocation costs
+- Neither an ordered move in nor an ordered move out is ever repaid.
 - A cost winds down evenly by calendar day, rounded down to the cent. Weights don't apply, so being
   evacuated to an easier city can't raise it. If the tour's limit on its first day is shorter than
   the repayment term, the cost winds down over that.
