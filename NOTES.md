@@ -9,6 +9,8 @@
 6. I'm due to rotate on the first day that my tour has reached its limit, and no sooner.
 7. There's always a grade that I may request, and more hardship credit never takes one away.
 8. My tour's limit never starts again unless I was posted somewhere else for at least a day.
+9. Once I've been evacuated from a post, I never owe anything for the move that began that tour.
+10. An evacuation never changes what I owe for any other move.
 
 ## Other rules
 Days
@@ -37,11 +39,14 @@ Rotation and requests
 
 Relocation costs
 - Neither an ordered move in nor an ordered move out is ever repaid.
-- A cost winds down evenly by calendar day, rounded down to the cent. Weights don't apply, so being
-  evacuated to an easier city can't raise it. If the tour's limit on its first day is shorter than
-  the repayment term, the cost winds down over that.
+- A cost winds down evenly by calendar day, rounded down to the cent. Weights don't apply. If the
+  tour's limit on its first day is shorter than the repayment term, the cost winds down over that.
 - Resigning, or moving at one's own request, makes the rest due. An ordered posting or a dismissal
   cancels it for good. A requested move to the home city is repayable like any other.
+- An evacuation cancels the rest for good, from its day to the end of that tour. Every one counts,
+  even one that ends on the day that it begins, or comes during temporary duty. On a day with a
+  posting, the order of the events decides which tour it's in.
+- Temporary duty and a family's departures cancel nothing.
 - Payments aren't recorded, so what has fallen due stays listed. All amounts are in one currency.
 
 Refusals
