@@ -19,7 +19,7 @@ rotate, which grades of post they may request next, and the relocation costs sti
     Now in           Jakarta, grade C (at post)
     Must rotate      2027-03-01 (365 days left)
     May request      B, C, D (hardship credit 205.00)
-    Still repayable  4,600.00
+    Still repayable  0.00
     Home trips       3 earned, and 74.00 weighted days toward the next
       Sam (at post)  2 earned, and 483.25 weighted days toward the next
       Aroha (away)   0 earned, and 322.50 weighted days toward the next
@@ -63,7 +63,7 @@ in date order. An event has a date, `on`, and a `type`.
 |-|-|-|
 | `posting` | `city`, `initiator`, `cost` (0 if left out) | Begins a tour. Ends any temporary duty or evacuation, and the family's stay at the old post. |
 | `temporary_duty` | `city` | The employee's days go to that city, until `temporary_duty_end`. The family stays at the post. |
-| `evacuation` | `city` | The employee's days go to that city, until `evacuation_end`. The family leaves the post. |
+| `evacuation` | `city` | The employee's days go to that city, until `evacuation_end`. The family leaves the post. What's still repayable for this tour's move is cancelled for good. |
 | `arrival`, `departure` | `name` | A dependent begins or stops living at the post. |
 | `separation` | `initiator` | The employee leaves the service. |
 
@@ -94,6 +94,8 @@ read the history by [src/record.stet](src/record.stet), which says what each eve
   latest tour, and where the employee is that day.
 - A repayment arises only if the employee both asked for that tour's move and chose to end it. The
   cost of an ordered move is never repayable.
+- Once a tour has had an evacuation, nothing is repayable for its move, and nothing falls due when it
+  ends.
 - What's repayable is exactly what NOTES.md says, to the cent, and all that has fallen due is listed
   once. It's never more than the move cost, never rises during a tour, and is nothing once rotation
   is due.

@@ -1,7 +1,7 @@
 // These tests run the real main on a simulated machine.
 import server/scenarios { CommandResult, run_command, write_file }
 import ./history { Event }
-import ./samples { arrives, ordered, requested }
+import ./samples { arrives, departs, duty, evacuated, event, ordered, requested, resigns }
 
 const demo_staff: Str = embed "../demo/staff.json"
 
@@ -22,7 +22,7 @@ test "the demo's standings" with scenarios {
     Now in           Jakarta, grade C (at post)
     Must rotate      2027-03-01 (365 days left)
     May request      B, C, D (hardship credit 205.00)
-    Still repayable  4,600.00
+    Still repayable  0.00
     Home trips       3 earned, and 74.00 weighted days toward the next
       Sam (at post)  2 earned, and 483.25 weighted days toward the next
       Aroha (away)   0 earned, and 322.50 weighted days toward the next
@@ -100,7 +100,7 @@ test "--json prints a line for each employee" with scenarios {
   serving = `{"name":"Mere Tane","on":"2026-03-01",`
     + `"service":{"status":"serving","post":"Jakarta","since":"2024-09-01",`
     + `"whereabouts":{"city":"Jakarta","grade":"C","reason":"posting"},`
-    + `"rotation":{"due":"2027-03-01","days_left":365},"repayable":4600.00,`
+    + `"rotation":{"due":"2027-03-01","days_left":365},"repayable":0.00,`
     + `"hardship_credit":205.00,"may_request":["B","C","D"]},`
     + `"leave":{"weighted_days":1694.00,"trips_earned":3,"toward_next_trip":74.00},`
     + `"dependents":[{"name":"Sam","is_at_post":true,`
@@ -389,5 +389,142 @@ test "a return after a day elsewhere begins a tour, as do other postings on one 
     """
   with_staff([ana, eru], () => {
     expect run_command("standing p s --on 2026-08-01") == CommandResult { stdout }
+  })
+}
+
+fn asked_for_jakarta(name: Name, later: List<Event>) -> Employee {
+  Employee { name, events: [requested("2025-01-01", "Jakarta", 7300)] + later }
+}
+
+test "an evacuee who asks to leave owes only for the new move" with scenarios {
+  ben = asked_for_jakarta("Ben", [
+    evacuated("2025-02-01", "Wellington"),
+    requested("2025-09-01", "London", 14600),
+  ])
+  stdout = """
+    Employee         Ben
+    Standing on      2025-10-01
+    Post             London, since 2025-09-01
+    Now in           London, grade A (at post)
+    Must rotate      2029-09-01 (1,431 days left)
+    May request      B, D (hardship credit 7.75)
+    Still repayable  14,000.00
+    Home trips       0 earned, and 68.75 weighted days toward the next
+
+    """
+  with_staff([ben], () => {
+    expect run_command("standing p s --on 2025-10-01") == CommandResult { stdout }
+  })
+}
+
+test "going back to the post doesn't bring the cost back, even on the same day" with scenarios {
+  ben = asked_for_jakarta("Ben", [
+    evacuated("2025-02-01", "Wellington"),
+    event("2025-03-01", :evacuation_end),
+  ])
+  cara = asked_for_jakarta("Cara", [
+    evacuated("2025-02-01", "London"),
+    event("2025-02-01", :evacuation_end),
+    resigns("2025-09-01"),
+  ])
+  stdout = """
+    Employee         Ben
+    Standing on      2025-10-01
+    Post             Jakarta, since 2025-01-01
+    Now in           Jakarta, grade B (at post)
+    Must rotate      2028-01-01 (822 days left)
+    May request      B, D (hardship credit 61.25)
+    Still repayable  0.00
+    Home trips       0 earned, and 306.25 weighted days toward the next
+
+    Employee     Cara
+    Standing on  2025-10-01
+    Post         none, has left the service
+    Home trips   0 earned, and 303.75 weighted days toward the next
+
+    """
+  with_staff([ben, cara], () => {
+    expect run_command("standing p s --on 2025-10-01") == CommandResult { stdout }
+  })
+}
+
+test "an evacuation cancels the cost from its own day, and no sooner" with scenarios {
+  ben = asked_for_jakarta("Ben", [evacuated("2025-02-01", "Wellington")])
+  cara = asked_for_jakarta("Cara", [evacuated("2025-02-02", "Wellington")])
+  stdout = """
+    Employee         Ben
+    Standing on      2025-02-01
+    Post             Jakarta, since 2025-01-01
+    Now in           Wellington, grade A (evacuated)
+    Must rotate      2028-01-01 (1,064 days left)
+    May request      B, D (hardship credit 7.75)
+    Still repayable  0.00
+    Home trips       0 earned, and 38.75 weighted days toward the next
+
+    Employee         Cara
+    Standing on      2025-02-01
+    Post             Jakarta, since 2025-01-01
+    Now in           Jakarta, grade B (at post)
+    Must rotate      2028-01-01 (1,064 days left)
+    May request      B, D (hardship credit 7.75)
+    Still repayable  6,990.00
+    Home trips       0 earned, and 38.75 weighted days toward the next
+
+    """
+  with_staff([ben, cara], () => {
+    expect run_command("standing p s --on 2025-02-01") == CommandResult { stdout }
+  })
+}
+
+test "on the day of a posting, the order decides which tour an evacuation is in" with scenarios {
+  evacuation = evacuated("2025-09-01", "Wellington")
+  posting = requested("2025-09-01", "London", 14600)
+  ben = asked_for_jakarta("Ben", [evacuation, posting])
+  cara = asked_for_jakarta("Cara", [posting, evacuation])
+  stdout = """
+    Employee         Ben
+    Standing on      2025-10-01
+    Post             London, since 2025-09-01
+    Now in           London, grade A (at post)
+    Must rotate      2029-09-01 (1,431 days left)
+    May request      B, D (hardship credit 60.75)
+    Still repayable  14,000.00
+    Home trips       0 earned, and 333.75 weighted days toward the next
+
+    Employee         Cara
+    Standing on      2025-10-01
+    Post             London, since 2025-09-01
+    Now in           Wellington, grade A (evacuated)
+    Must rotate      2029-09-01 (1,431 days left)
+    May request      B, D (hardship credit 60.75)
+    Still repayable  0.00
+    Fell due         4,870.00 on leaving Jakarta, 2025-09-01
+    Home trips       0 earned, and 303.75 weighted days toward the next
+
+    """
+  with_staff([ben, cara], () => {
+    expect run_command("standing p s --on 2025-10-01") == CommandResult { stdout }
+  })
+}
+
+test "temporary duty and a family's departure cancel nothing" with scenarios {
+  var ben = asked_for_jakarta("Ben", [
+    arrives("2025-01-01", "Kai"),
+    departs("2025-02-01", "Kai"),
+    duty("2025-02-01", "Wellington"),
+    resigns("2025-09-01"),
+  ])
+  ben.dependents = ["Kai"]
+  stdout = """
+    Employee      Ben
+    Standing on   2025-10-01
+    Post          none, has left the service
+    Fell due      4,870.00 on leaving Jakarta, 2025-09-01
+    Home trips    0 earned, and 38.75 weighted days toward the next
+      Kai (away)  0 earned, and 38.75 weighted days toward the next
+
+    """
+  with_staff([ben], () => {
+    expect run_command("standing p s --on 2025-10-01") == CommandResult { stdout }
   })
 }

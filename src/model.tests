@@ -188,6 +188,7 @@ fn Clerk.apply(edit self, action: Action) {
     :recall => @duty = none
     :evacuate(town) => {
       @haven = town
+      @bond_cents = 0
       @family = []
     }
     :reopen => @haven = none

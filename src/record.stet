@@ -23,6 +23,13 @@ pub spec fn moves_in(events: [Event]) -> [Event] {
   events.filter(event => event.change.value is :posting(_) | :separation(_))
 }
 
+// Whether an evacuation is listed between a tour's posting and the next move. Tours count from 0.
+pub spec fn has_evacuation_in(past: [Event], tour_index: Int) -> Bool {
+  any at, event in past {
+    event.change.value is :evacuation(_) and moves_in(past[..at]).size == tour_index + 1
+  }
+}
+
 // A history begins with a posting, and nothing follows a separation.
 pub spec fn is_one_service(events: [Event]) -> Bool {
   every at, event in events {

@@ -14,12 +14,12 @@ pub fn repayable(tour: Tour, day: Day, repayment_months: Months) -> Money {
 
   claim result.units == cents_owed(tour, day, repayment_months)
   claim 0 <= result <= tour.cost
-  claim if tour.start.initiator is :employer { result == 0 }
+  claim if tour.start.initiator is :employer or tour.was_evacuated { result == 0 }
 
   // Someone who has to rotate never pays for leaving, even for a post that they requested.
   claim if tour.rotation_day() is some(due) and due <= day { result == 0 }
 
-  if tour.start.initiator is :employer { return 0 }
+  if tour.start.initiator is :employer or tour.was_evacuated { return 0 }
   if tour.rotation_day() is some(due) and due <= day { return 0 }
 
   months = min(repayment_months, tour.first_limit() else repayment_months)
@@ -64,9 +64,11 @@ pub fn repayments(tours: [Tour], repayment_months: Months) -> List<Repayment> {
   tours.filter_map(tour => repayment(tour, repayment_months))
 }
 
-// The employee chose both to begin the tour and to end it, and owes no more than the move cost.
+// The employee chose both to begin the tour and to end it, wasn't evacuated during it, and owes no
+// more than the move cost.
 pub spec fn was_chosen(due: Repayment, tour: Tour) -> Bool {
   tour.start.initiator is :employee
+    and not tour.was_evacuated
     and tour.end is some(end)
     and end.initiator is :employee
     and end.on == due.on
@@ -75,11 +77,13 @@ pub spec fn was_chosen(due: Repayment, tour: Tour) -> Bool {
 }
 
 // What leaving on `day` costs. A requested move's cost falls evenly to nothing over the repayment
-// term, or over the tour's first limit if that's shorter. A rotation that's due ends the duty.
+// term, or over the tour's first limit if that's shorter. An evacuation ends the duty, and so does
+// a rotation that's due.
 pub spec fn cents_owed(tour: Tour, day: Day, repayment_months: Months) -> Int {
   start = tour.start.on.day_number()
-  is_released =
-    tour.start.initiator is :employer or (tour.rotation_day() is some(due) and due <= day)
+  is_released = tour.start.initiator is :employer
+    or tour.was_evacuated
+    or (tour.rotation_day() is some(due) and due <= day)
   months = if not tour.post.is_home and tour.post.grades.on(start) is some(grade) {
     min(repayment_months, grade.terms.tour_months)
   } else {

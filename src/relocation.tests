@@ -52,3 +52,12 @@ test "resigning after an ordered move costs nothing, for that move or the one be
     resigns("2025-02-02"),
   ]) == []
 }
+
+test "an evacuation cancels the cost at home too, and during temporary duty" {
+  expect bills([
+    requested("2025-01-01", each("Wellington", "London"), 1000),
+    duty("2025-02-01", "Jakarta"),
+    evacuated("2025-03-01", each("Jakarta", "Singapore")),
+    resigns("2026-01-01"),
+  ]) == []
+}

@@ -57,14 +57,16 @@ pub fn Standing.new(policy: Policy, employee: Employee, on: Date) -> Standing fa
   claim if succeeds { result.service.follows(recorded, on) }
   claim if succeeds { result.lists_all_that_fell_due(recorded) }
 
-  // An ordered move never creates a repayment, whether it's the move in or the move out.
+  // An ordered move never creates a repayment, whether it's the move in or the move out, and nor
+  // does a tour with an evacuation.
   claim if succeeds {
-    every due in result.repayments { is_own_doing(due, recorded.moves_by(on.day_number())) }
+    every due in result.repayments { is_own_doing(due, recorded.by(on.day_number())) }
   }
 
-  // Only the latest move can still be repayable, and only if the employee asked for it.
+  // Only the latest move can still be repayable, and only if the employee asked for it and hasn't
+  // been evacuated since.
   claim if succeeds {
-    result.service.owes_only_for_own_move(recorded.moves_by(on.day_number()))
+    result.service.owes_only_for_own_move(recorded.by(on.day_number()))
   }
 
   career = Career(policy, employee)
@@ -107,12 +109,12 @@ pub proof fn staying_never_restarts_a_tour(
 }
 
 fn service(policy: Policy, career: Career, begun: [Tour], on: Date) -> Service {
-  spec moves = career.record().moves_by(on.day_number())
+  spec past = career.record().by(on.day_number())
 
   proved require identical(career.record().policy, policy)
-    and tours.are_tours_of(begun, policy, moves)
+    and tours.are_tours_of(begun, policy, past)
 
-  claim result.follows(career.record(), on) and result.owes_only_for_own_move(moves)
+  claim result.follows(career.record(), on) and result.owes_only_for_own_move(past)
 
   proof last_move_decides(career, on.day_number())
   match begun.last() {
@@ -166,13 +168,15 @@ spec fn Service.follows(self, recorded: Record, on: Date) -> Bool {
   opaque
 
   today = on.day_number()
-  latest = recorded.moves_by(today).last() else return self is :not_yet_posted
+  moves = recorded.moves_by(today)
+  latest = moves.last() else return self is :not_yet_posted
   if latest.change.value is :separation(_) { return self is :separated }
   self is :serving(current)
     and current.has_whereabouts_of(recorded, today)
     and current.has_requests_of(recorded, on)
     and any tour: Tour {
       tour.is_begun_by(latest, recorded.policy)
+        and tour.was_evacuated == record.has_evacuation_in(recorded.by(today), moves.size - 1)
         and current.has_terms_of(tour, recorded.policy, today)
     }
 }
@@ -209,26 +213,30 @@ spec fn CurrentTour.has_requests_of(self, recorded: Record, on: Date) -> Bool {
 // others.
 spec fn Standing.lists_all_that_fell_due(self, recorded: Record) -> Bool {
   any begun: List<Tour> {
-    tours.are_tours_of(begun, recorded.policy, recorded.moves_by(@on.day_number()))
+    tours.are_tours_of(begun, recorded.policy, recorded.by(@on.day_number()))
       and relocation.are_bills_for(@repayments, begun, recorded.policy.repayment_months)
   }
 }
 
 // The employee asked for a move to that post, which cost at least as much, and the very next move
-// was their own choice to leave it on that day.
-spec fn is_own_doing(due: Repayment, moves: [Event]) -> Bool {
+// was their own choice to leave it on that day, with no evacuation in between.
+spec fn is_own_doing(due: Repayment, past: [Event]) -> Bool {
+  moves = record.moves_in(past)
   any at in 0..moves.size - 1 {
     moves[at].change.value is :posting(posting)
       and posting.initiator is :employee
       and posting.city == due.post
       and 0 < due.amount <= posting.cost
       and moves[at + 1].is_move(Move { on: due.on, initiator: :employee })
+      and not record.has_evacuation_in(past, at)
   }
 }
 
-spec fn Service.owes_only_for_own_move(self, moves: [Event]) -> Bool {
+spec fn Service.owes_only_for_own_move(self, past: [Event]) -> Bool {
   :serving(current) = self else return true
+  moves = record.moves_in(past)
   moves.last() is some(move)
     and move.change.value is :posting(posting)
     and 0 <= current.repayable <= if posting.initiator is :employee { posting.cost } else { 0 }
+    and (current.repayable == 0 or not record.has_evacuation_in(past, moves.size - 1))
 }

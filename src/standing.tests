@@ -18,7 +18,7 @@ test "the whole standing of an evacuated family" {
       since: date("2025-01-01"),
       whereabouts: Whereabouts { city: "Singapore", grade: "A", reason: :evacuation },
       rotation: Rotation { due: date("2026-07-01"), days_left: 263 },
-      repayable: 2630,
+      repayable: 0,
       hardship_credit: 273,
       may_request: ["B", "C", "D"],
     }),

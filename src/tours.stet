@@ -7,24 +7,26 @@ import ./history { Cost, Event, Move }
 import ./policy { City, Policy }
 import ./record
 
-pub data Tour { post: Frozen<City>, start: Move, cost: Cost, end: Move? = none }
+pub data Tour {
+  post: Frozen<City>,
+  start: Move,
+  cost: Cost,
+  was_evacuated: Bool = false,
+  end: Move? = none,
+}
   where post.grades.has_begun(start.on.day_number())
     and (if end is some(move) { start.on.day_number() <= move.on.day_number() } else { true })
 
-// The tours that had begun by `today`, in order. One that hadn't ended by then has no end.
+// The tours that had begun by `today`, in order. An end or an evacuation after that day is left
+// out.
 pub fn begun_by(career: Career, today: Day) -> List<Tour> {
-  claim are_tours_of(result, career.record().policy, career.record().moves_by(today))
+  claim are_tours_of(result, career.record().policy, career.record().by(today))
 
   proof past_is_a_prefix(career, today)
   var found = List<Tour>()
   for at, event in career.employee.events {
     invariant every done in 0..at { career.employee.events[done].on.day_number() <= today }
-    invariant are_tours_of(
-      found,
-      career.record().policy,
-      record.moves_in(career.employee.events[..at]),
-    )
-
+    invariant are_tours_of(found, career.record().policy, career.employee.events[..at])
     invariant if found.last() is some(last) {
       any done in 0..at { last.start.on == career.employee.events[done].on }
     }
@@ -33,6 +35,10 @@ pub fn begun_by(career: Career, today: Day) -> List<Tour> {
     proof one_more_event(career.employee.events, at)
     proof posting_begins_an_assignment(career, at)
     if event.on.day_number() > today { break }
+    if event.change.value is :evacuation(_) and edit found.last() is some(current) {
+      current.was_evacuated = true
+    }
+
     move = event.move() else continue
     if edit found.last() is some(previous) { previous.end = move }
     if event.change.value is :posting(posting) {
@@ -81,11 +87,13 @@ pub spec fn Tour.falls_due_on(self, due: Day) -> Bool {
   }
 }
 
-// Each posting among `moves` has one tour, which the very next move ends.
-pub spec fn are_tours_of(tours: [Tour], policy: Policy, moves: [Event]) -> Bool {
+// Each posting in `past` has one tour, which the very next move ends.
+pub spec fn are_tours_of(tours: [Tour], policy: Policy, past: [Event]) -> Bool {
+  moves = record.moves_in(past)
   has_left = moves.last() is some(last) and last.change.value is :separation(_)
   tours.size == moves.size - (if has_left { 1 } else { 0 }) and every at, tour in tours {
     tour.is_begun_by(moves[at], policy)
+      and tour.was_evacuated == record.has_evacuation_in(past, at)
       and if moves.get(at + 1) is some(next) {
         tour.end is some(end) and next.is_move(end)
       } else {
