@@ -95,7 +95,8 @@ read the history by [src/record.stet](src/record.stet), which says what each eve
 - A repayment arises only if the employee both asked for that tour's move and chose to end it. The
   cost of an ordered move is never repayable.
 - Once a tour has had an evacuation, nothing is repayable for its move, and nothing falls due when it
-  ends.
+  ends. Of two people with the same moves, one owes less for a move only if they were evacuated
+  during the tour that it began.
 - What's repayable is exactly what NOTES.md says, to the cent, and all that has fallen due is listed
   once. It's never more than the move cost, never rises during a tour, and is nothing once rotation
   is due.

@@ -4,7 +4,7 @@ part proofs/standing
 import json { Json }
 import time { Date }
 import ./assignment { Reason }
-import ./calendar { Day, DayCount }
+import ./calendar { Day, DayCount, Months }
 import ./career { Career, Refusal, past_is_a_prefix }
 import ./history { Employee, Event, Money, Move }
 import ./leave { Leave }
@@ -105,6 +105,51 @@ pub proof fn staying_never_restarts_a_tour(
   if Standing(policy, employee, on).service is :serving(earlier)
       and Standing(policy, employee, next).service is :serving(later) {
     same_post_means_same_terms(policy, employee, earlier, on, later, next)
+  }
+}
+
+// Until the next move, nothing raises what's repayable. So going back to a post never costs money.
+pub proof fn only_a_move_raises_the_cost(policy: Policy, employee: Employee, on: Date, then: Date) {
+  spec recorded = Record(policy, employee)
+
+  require record.is_valid(policy, employee) and on.day_number() <= then.day_number()
+  require identical(recorded.moves_by(on.day_number()), recorded.moves_by(then.day_number()))
+
+  claim if Standing(policy, employee, on).service is :serving(earlier)
+      and Standing(policy, employee, then).service is :serving(later) {
+    later.repayable <= earlier.repayable
+  }
+
+  if Standing(policy, employee, on).service is :serving(earlier)
+      and Standing(policy, employee, then).service is :serving(later) {
+    evacuations_stay(
+      Career(policy, employee),
+      on.day_number(),
+      then.day_number(),
+      recorded.moves_by(on.day_number()).size - 1,
+    )
+    same_move_costs_no_more(recorded, earlier, on, recorded, later, then)
+  }
+}
+
+// Of two people with the same moves, one owes less for a move only if they were evacuated during
+// the tour that it began.
+pub proof fn an_evacuation_touches_only_its_tour(
+  policy: Policy,
+  one: Employee,
+  other: Employee,
+  on: Date,
+) {
+  spec past = Record(policy, one).by(on.day_number())
+
+  require identical(Record(policy, other).moves_by(on.day_number()), record.moves_in(past))
+
+  claim if Standing(policy, one, on) returns own and Standing(policy, other, on) returns others {
+    own.owes_less_only_if_evacuated(others, past)
+  }
+
+  if Standing(policy, one, on) returns own and Standing(policy, other, on) returns others {
+    same_moves_give_same_debts(Record(policy, one), own, Record(policy, other), others)
   }
 }
 
@@ -229,6 +274,26 @@ spec fn is_own_doing(due: Repayment, past: [Event]) -> Bool {
       and 0 < due.amount <= posting.cost
       and moves[at + 1].is_move(Move { on: due.on, initiator: :employee })
       and not record.has_evacuation_in(past, at)
+  }
+}
+
+spec fn Standing.owes_less_only_if_evacuated(self, other: Standing, past: [Event]) -> Bool {
+  has_less_repayable = @service is :serving(own)
+    and other.service is :serving(others)
+    and own.repayable < others.repayable
+  (not has_less_repayable or record.has_evacuation_in(past, record.moves_in(past).size - 1))
+    and every due in other.repayments {
+      @repayments.has(due) or is_for_an_evacuated_tour(due, past)
+    }
+}
+
+spec fn is_for_an_evacuated_tour(due: Repayment, past: [Event]) -> Bool {
+  moves = record.moves_in(past)
+  any at in 0..moves.size - 1 {
+    moves[at].change.value is :posting(posting)
+      and posting.city == due.post
+      and moves[at + 1].on == due.on
+      and record.has_evacuation_in(past, at)
   }
 }
 

@@ -89,3 +89,103 @@ proof fn same_post_means_same_terms(
   prove record.post_on(recorded.events, on.day_number()) == earlier.post
   prove record.post_on(recorded.events, next.day_number()) == later.post
 }
+
+proof fn evacuations_stay(career: Career, day: Day, later: Day, tour_index: Int) {
+  require day <= later
+
+  claim if record.has_evacuation_in(career.record().by(day), tour_index) {
+    record.has_evacuation_in(career.record().by(later), tour_index)
+  }
+
+  past_is_a_prefix(career, day)
+  past_is_a_prefix(career, later)
+}
+
+proof fn same_move_costs_no_more(
+  first: Record,
+  earlier: CurrentTour,
+  on: Date,
+  second: Record,
+  later: CurrentTour,
+  then: Date,
+) {
+  spec moves = first.moves_by(on.day_number())
+
+  require identical(first.policy, second.policy) and on.day_number() <= then.day_number()
+  require identical(second.moves_by(then.day_number()), moves)
+  require Service.serving(earlier).follows(first, on)
+  require Service.serving(later).follows(second, then)
+
+  claim if later.repayable > earlier.repayable {
+    record.has_evacuation_in(first.by(on.day_number()), moves.size - 1)
+      and not record.has_evacuation_in(second.by(then.day_number()), moves.size - 1)
+  }
+}
+
+proof fn same_moves_give_same_debts(
+  recorded: Record,
+  own: Standing,
+  other: Record,
+  others: Standing,
+) {
+  spec past = recorded.by(own.on.day_number())
+
+  require identical(recorded.policy, other.policy) and own.on == others.on
+  require identical(other.moves_by(others.on.day_number()), record.moves_in(past))
+  require own.service.follows(recorded, own.on) and others.service.follows(other, others.on)
+  require own.lists_all_that_fell_due(recorded) and others.lists_all_that_fell_due(other)
+
+  claim own.owes_less_only_if_evacuated(others, past)
+
+  if own.service is :serving(own_tour) and others.service is :serving(other_tour) {
+    same_move_costs_no_more(recorded, own_tour, own.on, other, other_tour, others.on)
+  }
+
+  spec other_past = other.by(others.on.day_number())
+  spec policy = recorded.policy
+  prove every begun: List<Tour> {
+    every other_tours: List<Tour> {
+      if tours.are_tours_of(begun, policy, past)
+          and tours.are_tours_of(other_tours, policy, other_past)
+          and relocation.are_bills_for(own.repayments, begun, policy.repayment_months)
+          and relocation.are_bills_for(others.repayments, other_tours, policy.repayment_months) {
+        every due in others.repayments {
+          own.repayments.has(due) or is_for_an_evacuated_tour(due, past)
+        }
+      }
+    }
+  } by {
+    same_moves_give_same_tours(policy, begun, past, other_tours, other_past)
+    bills_come_from_tours(own.repayments, begun, policy.repayment_months)
+    bills_come_from_tours(others.repayments, other_tours, policy.repayment_months)
+  }
+}
+
+proof fn same_moves_give_same_tours(
+  policy: Policy,
+  begun: [Tour],
+  past: [Event],
+  others: [Tour],
+  other_past: [Event],
+) {
+  require tours.are_tours_of(begun, policy, past) and tours.are_tours_of(others, policy, other_past)
+  require identical(record.moves_in(other_past), record.moves_in(past))
+
+  claim others.size == begun.size and every at, tour in begun {
+    identical(others[at], Tour { ..tour, was_evacuated: others[at].was_evacuated })
+  }
+}
+
+proof fn bills_come_from_tours(bills: [Repayment], begun: [Tour], months: Months) {
+  require relocation.are_bills_for(bills, begun, months)
+
+  claim every due in bills {
+    due.amount > 0 and any tour in begun { relocation.is_bill_for(due, tour, months) }
+  }
+
+  claim every tour in begun {
+    if relocation.cents_due(tour, months) > 0 {
+      any due in bills { relocation.is_bill_for(due, tour, months) }
+    }
+  }
+}
