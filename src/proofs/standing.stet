@@ -1,4 +1,5 @@
-// What the latest move says about someone's service.
+// What the latest move says about someone's service, and why two standings with the same moves
+// agree.
 part of standing
 
 proof fn last_move_decides(career: Career, today: Day) {
@@ -84,6 +85,8 @@ proof fn same_post_means_same_terms(
   }
 
   same_post_means_no_move(recorded, employee.dependents, on.day_number(), next.day_number())
+
+  // On both days, the post that's shown is the one that the rule for refusals looks at.
   last_move_gives_the_post(recorded.by(on.day_number()))
   last_move_gives_the_post(recorded.by(next.day_number()))
   prove record.post_on(recorded.events, on.day_number()) == earlier.post
@@ -141,6 +144,7 @@ proof fn same_moves_give_same_debts(
     same_move_costs_no_more(recorded, own_tour, own.on, other, other_tour, others.on)
   }
 
+  // The two lists of tours differ only in their evacuations, and each bill comes from one tour.
   spec other_past = other.by(others.on.day_number())
   spec policy = recorded.policy
   prove every begun: List<Tour> {
