@@ -11,6 +11,10 @@
 8. My tour's limit never starts again unless I was posted somewhere else for at least a day.
 9. Once I've been evacuated from a post, I never owe anything for the move that began that tour.
 10. An evacuation never changes what I owe for any other move.
+11. I never take a trip that I haven't earned myself by that day, and my trips taken and left always
+    add up to those I've earned.
+12. No day on a home trip earns the traveller anything.
+13. A home trip never changes the rotation date, what's owed, or anyone else's trips.
 
 ## Other rules
 Days
@@ -24,12 +28,21 @@ Days
   One who stays on at the old post earns nothing there, and their departure from it is refused.
 
 Home trips
-- Each person's time carries over from post to post, and never lapses. Trips taken aren't recorded,
-  so the count is of those earned in the whole career.
+- Each person's time carries over from post to post, and never lapses.
+- A `home_trip` spends one of the traveller's own trips, even if it ends on the day that it begins,
+  and leaves their time toward the next alone. It counts as taken from the morning of its day.
+- The employee's days on a trip belong to the home city. An evacuee may go, and an evacuation may
+  begin or end meanwhile, with its usual effects. The trip comes first while both are on.
+- Temporary duty, a posting or a separation also ends the employee's trip.
+- A dependent on a trip isn't living at the post, and their `home_trip_end` puts them back there.
+  Their departure, an evacuation, a posting or a separation ends the trip and leaves them away.
+- Each person travels by themselves, so a dependent may go while the employee is on temporary duty,
+  or arrive while the employee is on a trip. A trip has no limit on its length.
+- A `name` of `null` on either event is no name, so the event is about the employee.
 
 Rotation and requests
-- A tour runs in calendar months, through temporary duty and evacuation. A term that would end past
-  the end of a month ends on its last day.
+- A tour runs in calendar months, through temporary duty, evacuation and home trips. A term that
+  would end past the end of a month ends on its last day.
 - A regrading moves the rotation date, even if it's dated after the standing, but never to before
   the regrading. A rotation that has fallen due stays due.
 - No event extends a tour. Whoever stays on is overdue, and keeps earning at the post.
@@ -58,6 +71,13 @@ Refusals
   twice, or at an evacuated post. Names must match exactly, and unknown fields are refused.
 - A posting is also refused if its city was the employee's post on the day before, whoever wanted it
   and whatever events come between.
+- A `home_trip` is refused for the first of these that holds: the employee is posted at home; the home
+  city has no grade that day; the traveller is on a trip already; the traveller is the employee on
+  temporary duty, or a dependent who isn't living at the post; or the traveller has no whole trip
+  left that morning, when the reason says how many weighted days they're short.
+- A trip after the day of the standing is checked against what's earned and spent by its own day.
+- A dependent's arrival during their trip is refused, as is a `home_trip_end` for someone who isn't
+  on a trip, even if another event ended it.
 - If any history is refused, the command names the first fault in each, and reports on nobody.
   Its fields are read before its events are checked. Employees and events are numbered from 1, but
   a field's path, such as `[0].events[2].cost`, counts from 0.
