@@ -13,16 +13,16 @@ pub type Status = not_yet_posted | serving(Assignment) | separated
 
 // A history that has been checked against a policy.
 pub type Career {
-  pub readonly employee: Employee,
+  pub readonly events: List<Event>,
   pub readonly statuses: Timeline<Status>,
   policy: ProofOnly<Policy>,
 }
   // Nobody is ever in a city that has no grade yet.
   claim every entry in @statuses.entries { entry.value.is_graded_by(entry.from) }
-  claim follows_events(@statuses, @policy, @employee.events)
-  claim record.is_one_service(@employee.events)
+  claim follows_events(@statuses, @policy, @events)
+  claim record.is_one_service(@events)
 
-pub spec fn Career.record(self) -> Record { Record { policy: @policy, events: @employee.events } }
+pub spec fn Career.record(self) -> Record { Record { policy: @policy, events: @events } }
 
 pub type Problem =
   | unknown_city(Text)
@@ -61,10 +61,10 @@ Refusal is Shown {
   }
 }
 
-pub fn Career.new(policy: Policy, take employee: Employee) -> Career {
-  claim succeeds == record.is_valid(policy, old employee)
-  claim if fails refusal { refusal.is_first_fault_of(policy, old employee) }
-  claim if succeeds { identical(result.record(), Record(policy, old employee)) }
+pub fn Career.new(policy: Policy, employee: Employee) -> Career {
+  claim succeeds == record.is_valid(policy, employee)
+  claim if fails refusal { refusal.is_first_fault_of(policy, employee) }
+  claim if succeeds { identical(result.record(), Record(policy, employee)) }
 
   var dependents = Set<Name>()
   for at, name in employee.dependents {
@@ -75,11 +75,7 @@ pub fn Career.new(policy: Policy, take employee: Employee) -> Career {
     if not dependents.add(name) { fail Refusal.repeated_dependent(name) }
   }
 
-  Career {
-    statuses: replay(policy, dependents, employee.events),
-    employee,
-    policy: proof_only(policy),
-  }
+  replay(policy, dependents, employee.events)
 }
 
 // The place that a member's day belongs to. There's none outside the employee's service, or for a
@@ -99,7 +95,7 @@ pub fn Status.place_of(self, member: Member) -> Place? {
   if self is :serving(assignment) { assignment.place_of(member) } else { none }
 }
 
-fn replay(policy: Policy, dependents: Set<Name>, events: [Event]) -> Timeline<Status> {
+fn replay(policy: Policy, dependents: Set<Name>, events: [Event]) -> Career {
   claim succeeds == every at, event in events {
     record.can_follow(event, events[..at], policy, dependents.keys())
   }
@@ -109,36 +105,16 @@ fn replay(policy: Policy, dependents: Set<Name>, events: [Event]) -> Timeline<St
       and is_first_bad_event(number, on, events, policy, dependents.keys())
   }
 
-  claim if succeeds {
-    every entry in result.entries { entry.value.is_graded_by(entry.from) }
-  }
+  claim if succeeds { identical(result.record(), Record { policy, events }) }
 
-  claim if succeeds {
-    follows_events(result, policy, events) and record.is_one_service(events)
-  }
-
-  var statuses = Timeline<Status>.new(), status = Status.not_yet_posted
+  var career = Career { events: [], statuses: Timeline.new(), policy: proof_only(policy) }
   for at, event in events {
-    invariant if statuses.entries.last() is some(last) {
-      status.is_graded_by(last.from)
-    } else {
-      status is :not_yet_posted
-    }
-
-    invariant status.follows(policy, events[..at])
-    invariant record.is_one_service(events[..at])
+    invariant identical(career.policy, policy) and identical(career.events, events[..at])
     invariant every done in 0..at {
       record.can_follow(events[done], events[..done], policy, dependents.keys())
     }
 
-    invariant statuses.entries.size == at
-    invariant every done, entry in statuses.entries {
-      entry.from == events[done].on.day_number() and entry.value.follows(policy, events[..done + 1])
-    }
-
-    day = event.on.day_number()
-    if statuses.changes_after(day) { fail Refusal.bad_event(at + 1, event.on, :out_of_order) }
-    status = status.after(event, policy, dependents) catch failure {
+    career.add(event, policy, dependents) catch failure {
       problem = match failure {
         Problem(found) => found
         Conflict(conflict) => Problem.conflict(conflict)
@@ -146,16 +122,29 @@ fn replay(policy: Policy, dependents: Set<Name>, events: [Event]) -> Timeline<St
 
       fail Refusal.bad_event(at + 1, event.on, problem)
     }
-
-    proof post_before(statuses, policy, events[..at], day)
-    if is_same_day_return(event, statuses) {
-      fail Refusal.bad_event(at + 1, event.on, :same_day_return)
-    }
-
-    statuses.change(day, status)
   }
 
-  statuses
+  career
+}
+
+fn Career.add(edit self, event: Event, policy: Policy, dependents: Set<Name>) {
+  proved require identical(@policy, policy)
+
+  claim succeeds == record.can_follow(event, old @events, policy, dependents.keys())
+  claim if succeeds {
+    identical(@events, old @events + [event]) and identical(@policy, policy)
+  }
+
+  day = event.on.day_number()
+  if @statuses.changes_after(day) { fail Problem.out_of_order }
+  latest = @statuses.entries.last()?.value else Status.not_yet_posted
+  status = latest.after(event, policy, dependents)
+
+  proof post_before(@statuses, policy, @events, day)
+  if is_same_day_return(event, @statuses) { fail Problem.same_day_return }
+
+  @events.push(event)
+  @statuses.change(day, status)
 }
 
 // A posting to the post of the day before would start its limit again, with no day spent elsewhere.

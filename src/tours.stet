@@ -24,15 +24,15 @@ pub fn begun_by(career: Career, today: Day) -> List<Tour> {
 
   proof past_is_a_prefix(career, today)
   var found = List<Tour>()
-  for at, event in career.employee.events {
-    invariant every done in 0..at { career.employee.events[done].on.day_number() <= today }
-    invariant are_tours_of(found, career.record().policy, career.employee.events[..at])
+  for at, event in career.events {
+    invariant every done in 0..at { career.events[done].on.day_number() <= today }
+    invariant are_tours_of(found, career.record().policy, career.events[..at])
     invariant if found.last() is some(last) {
-      any done in 0..at { last.start.on == career.employee.events[done].on }
+      any done in 0..at { last.start.on == career.events[done].on }
     }
 
     proof past_is_a_prefix(career, event.on.day_number())
-    proof one_more_event(career.employee.events, at)
+    proof one_more_event(career.events, at)
     proof posting_begins_an_assignment(career, at)
     if event.on.day_number() > today { break }
     if event.change.value is :evacuation(_) and edit found.last() is some(current) {

@@ -42,10 +42,10 @@ proof fn happened_first(events: [Event], day: Day, count: Int) {
 pub proof fn past_is_a_prefix(career: Career, day: Day) {
   spec count = career.statuses.changes_by(day)
 
-  claim identical(career.record().by(day), career.employee.events[..count])
-  claim every at, event in career.employee.events { (at < count) == (event.on.day_number() <= day) }
+  claim identical(career.record().by(day), career.events[..count])
+  claim every at, event in career.events { (at < count) == (event.on.day_number() <= day) }
 
-  happened_first(career.employee.events, day, count)
+  happened_first(career.events, day, count)
 }
 
 proof fn status_on(career: Career, day: Day) {
@@ -72,7 +72,7 @@ proof fn post_before(statuses: Timeline<Status>, policy: Policy, events: [Event]
 proof fn serving_on(career: Career, day: Day) {
   claim (career.statuses.on(day) is some(:serving(_))) == career.record().is_in_service(day)
 
-  spec events = career.employee.events
+  spec events = career.events
   spec count = career.statuses.changes_by(day)
   if count > 0 {
     prove career.statuses.entries[count - 1].value.follows(career.policy, events[..count])
@@ -80,10 +80,10 @@ proof fn serving_on(career: Career, day: Day) {
 }
 
 pub proof fn posting_begins_an_assignment(career: Career, at: Int) {
-  require 0 <= at < career.employee.events.size
+  require 0 <= at < career.events.size
 
   claim at < career.statuses.entries.size
-  claim if career.employee.events[at].change.value is :posting(posting) {
+  claim if career.events[at].change.value is :posting(posting) {
     career.statuses.entries[at].value is :serving(assignment)
       and identical(career.record().policy.city(posting.city), some(assignment.post))
   }
