@@ -30,6 +30,7 @@ pub type Posting = history.Posting
 pub type Destination = history.Destination
 pub type Dependent = history.Dependent
 pub type Separation = history.Separation
+pub type Traveller = history.Traveller
 pub type Initiator = history.Initiator
 
 // Where an employee stands on a day.

@@ -173,6 +173,12 @@ fn Status.after(take self, event: Event, policy: Policy, dependents: Set<Name>) 
     fail Problem.unknown_dependent(who.name)
   }
 
+  if event.change.value is :home_trip(who) | :home_trip_end(who)
+      and who.name is some(name)
+      and not dependents.has(name) {
+    fail Problem.unknown_dependent(name)
+  }
+
   match event.change.value {
     // Taking this as a new tour would get around the limit on tours.
     :posting(to) if to.city == assignment.post.name => fail Conflict.same_city
@@ -184,6 +190,8 @@ fn Status.after(take self, event: Event, policy: Policy, dependents: Set<Name>) 
     :arrival(who) => assignment.arrive(who.name)
     :departure(who) => assignment.depart(who.name)
     :separation(_) => return :separated
+    :home_trip(who) => assignment.start_trip(who.member(), graded_city(policy, policy.home, day))
+    :home_trip_end(who) => assignment.end_trip(who.member())
   }
 
   :serving(assignment)

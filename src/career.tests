@@ -1,5 +1,6 @@
 import ./samples {
-  arrives, career_of, day, demo_policy, departs, duty, evacuated, event, ordered, resigns,
+  arrives, career_of, comes_back, day, demo_policy, departs, duty, evacuated, event, goes_home,
+  ordered, resigns,
 }
 
 fn Career.city_on(self, member: Member, on: Text) -> Text? {
@@ -83,4 +84,63 @@ test "a history that contradicts itself is refused" {
 test "a dependent can't be listed twice" {
   employee = Employee { name: "Ana", dependents: ["Ben", "Ben"], events: [] }
   expect Career(demo_policy(), employee) fails Refusal.repeated_dependent("Ben")
+}
+
+// By 2024, Ana and Ben have each earned several trips.
+fn after_years_abroad(later: List<Event>) -> List<Event> {
+  [ordered("2020-01-01", "Port Moresby"), arrives("2020-01-01", "Ben")] + later
+}
+
+test "a home trip moves only the traveller, and its end brings them back" {
+  career = career_of(after_years_abroad([
+    goes_home("2024-01-01"),
+    comes_back("2024-02-01"),
+    goes_home("2024-02-01", "Ben"),
+    comes_back("2024-03-01", "Ben"),
+  ]))
+  days: List<Text> = ["2024-01-31", "2024-02-01", "2024-03-01"]
+  expect days.map(on => career.city_on(:employee, on) else "away")
+    == ["Wellington", "Port Moresby", "Port Moresby"]
+  expect days.map(on => career.city_on(:dependent("Ben"), on) else "away")
+    == ["Port Moresby", "away", "Port Moresby"]
+}
+
+test "an evacuee may go home, and comes back to the evacuation" {
+  career = career_of(after_years_abroad([
+    evacuated("2024-01-01", "Singapore"),
+    goes_home("2024-02-01"),
+    comes_back("2024-03-01"),
+  ]))
+  expect career.city_on(:employee, "2024-02-01") == "Wellington"
+  expect career.city_on(:employee, "2024-03-01") == "Singapore"
+}
+
+test "a trip that can't begin or end is refused, with the reason" {
+  on = "2024-01-01"
+  (first, second, why) = each(
+    (ordered(on, "Wellington"), goes_home(on), "the employee is posted at home"),
+    (ordered(on, "Wellington"), goes_home(on, "Ben"), "the employee is posted at home"),
+    (goes_home(on), goes_home(on), "the traveller is on a home trip already"),
+    (goes_home(on, "Ben"), goes_home(on, "Ben"), "the traveller is on a home trip already"),
+    (duty(on, "London"), goes_home(on), "the employee is on temporary duty"),
+    (departs(on, "Ben"), goes_home(on, "Ben"), "that dependent doesn't live at the post"),
+    (goes_home(on), goes_home(on, "Cleo"), "that dependent doesn't live at the post"),
+    (goes_home(on), goes_home(on, "Dev"), "Dev isn't among the employee's dependents"),
+    (goes_home(on), comes_back(on, "Ana"), "Ana isn't among the employee's dependents"),
+    (goes_home(on), comes_back(on, "Ben"), "the traveller isn't on a home trip"),
+    (goes_home(on, "Ben"), comes_back(on), "the traveller isn't on a home trip"),
+    (
+      goes_home(on, "Ben"),
+      arrives(on, "Ben"),
+      "that dependent is on a home trip, so their return is a home_trip_end",
+    ),
+  )
+  expect refusal(after_years_abroad([first, second])) == "event 4, on {on}: {why}"
+}
+
+test "nobody goes home before the home city has a grade" {
+  late = samples.policy_with(`"Wellington": { "2015-01-01"`, `"Wellington": { "2024-01-02"`)
+  trip = each(goes_home("2024-01-01"), goes_home("2024-01-01", "Ben"))
+  employee = Employee { name: "Ana", dependents: ["Ben"], events: after_years_abroad([trip]) }
+  expect Career(late, employee) fails :bad_event(3, _, :ungraded_city("Wellington"))
 }

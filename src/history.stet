@@ -1,6 +1,7 @@
 // An employee's record, as the personnel team writes it. `Career.new` checks that it makes sense.
 import format
 import json { Json }
+import ./assignment { Member }
 import ./calendar { StartDate }
 import ./policy { Name }
 
@@ -22,6 +23,8 @@ pub type Change =
   | arrival(Dependent)
   | departure(Dependent)
   | separation(Separation)
+  | home_trip(Traveller)
+  | home_trip_end(Traveller)
 
 Change is Json { tag = :member("type") }
 
@@ -32,6 +35,18 @@ pub data Posting { city: Name, initiator: Initiator, cost: Cost = 0 }
 pub data Destination { city: Name }
 pub data Dependent { name: Name }
 pub data Separation { initiator: Initiator }
+
+// A dependent, or with no name, the employee.
+pub data Traveller { name: Name? = none }
+
+internal fn Traveller.member(self) -> Member {
+  claim match result {
+    :employee => @name is none
+    :dependent(name) => @name == name
+  }
+
+  if @name is some(name) { :dependent(name) } else { :employee }
+}
 
 pub fn Event.new(on: StartDate, take change: Change) -> Event {
   Event { on, change: format.Flat(change) }

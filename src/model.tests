@@ -3,7 +3,7 @@
 import time { Date }
 import ./assignment { Reason }
 import ./history {
-  Change, Dependent, Destination, Employee, Event, Initiator, Money, Posting, Separation,
+  Change, Dependent, Destination, Employee, Event, Initiator, Money, Posting, Separation, Traveller,
 }
 import ./leave { Leave }
 import ./policy { Draft, GradeTerms, Policy, WeightedDays }
@@ -45,6 +45,8 @@ type Action =
   | arrive(Child)
   | depart(Child)
   | separate(Initiator)
+  | go_home(Child?)
+  | come_back(Child?)
 
 type Clerk {
   regradings: List<Regrading>,
@@ -56,7 +58,9 @@ type Clerk {
   duty: Town? = none,
   haven: Town? = none,
   has_left: Bool = false,
+  is_on_trip: Bool = false,
   family: List<Child> = [],
+  children_on_trips: List<Child> = [],
   own_time: Int = 0,
   child_time: [Int; 2] = [0, 0],
   own_stays: List<Stay> = [],
@@ -79,10 +83,14 @@ fn Clerk.level(self, town: Town, on: Date) -> Level {
     else town.first_level
 }
 
-fn Clerk.location(self) -> Town { @duty else @haven else @post }
+fn Clerk.location(self) -> Town {
+  if @is_on_trip { :home } else { @duty else @haven else @post }
+}
 
 fn Clerk.reason(self) -> Reason {
-  if @duty is not none {
+  if @is_on_trip {
+    :home_trip
+  } else if @duty is not none {
     :temporary_duty
   } else if @haven is not none {
     :evacuation
@@ -159,6 +167,8 @@ fn Clerk.close_tour(edit self, initiator: Initiator) {
   }
 
   @family = []
+  @children_on_trips = []
+  @is_on_trip = false
   @duty = none
   @haven = none
 }
@@ -170,9 +180,15 @@ fn Clerk.accepts(self, action: Action) -> Bool {
     :send(town) | :evacuate(town) => town != @post
     :recall => @duty is not none
     :reopen => @haven is not none
-    :arrive(child) => @haven is none and not @family.has(child)
-    :depart(child) => @family.has(child)
+    :arrive(child) =>
+      @haven is none and not @family.has(child) and not @children_on_trips.has(child)
+    :depart(child) => @family.has(child) or @children_on_trips.has(child)
     :separate(_) => true
+    :go_home(_) if @post == :home => false
+    :go_home(none) => not @is_on_trip and @duty is none
+    :go_home(some(child)) => @family.has(child)
+    :come_back(none) => @is_on_trip
+    :come_back(some(child)) => @children_on_trips.has(child)
   }
 }
 
@@ -184,19 +200,36 @@ fn Clerk.apply(edit self, action: Action) {
       @since = @today
       @bond_cents = if initiator == :employee { cents } else { 0 }
     }
-    :send(town) => @duty = town
+    :send(town) => {
+      @duty = town
+      @is_on_trip = false
+    }
     :recall => @duty = none
     :evacuate(town) => {
       @haven = town
       @bond_cents = 0
       @family = []
+      @children_on_trips = []
     }
     :reopen => @haven = none
     :arrive(child) => @family.push(child)
-    :depart(child) => @family.retain(other => other != child)
+    :depart(child) => {
+      @family.retain(other => other != child)
+      @children_on_trips.retain(other => other != child)
+    }
     :separate(initiator) => {
       @close_tour(initiator)
       @has_left = true
+    }
+    :go_home(none) => @is_on_trip = true
+    :go_home(some(child)) => {
+      @family.retain(other => other != child)
+      @children_on_trips.push(child)
+    }
+    :come_back(none) => @is_on_trip = false
+    :come_back(some(child)) => {
+      @children_on_trips.retain(other => other != child)
+      @family.push(child)
     }
   }
 }
@@ -292,7 +325,13 @@ fn Action.change(self) -> Change {
     :arrive(child) => :arrival(Dependent { name: child.name })
     :depart(child) => :departure(Dependent { name: child.name })
     :separate(initiator) => :separation(Separation { initiator })
+    :go_home(who) => :home_trip(traveller(who))
+    :come_back(who) => :home_trip_end(traveller(who))
   }
+}
+
+fn traveller(who: Child?) -> Traveller {
+  if who is some(child) { Traveller { name: child.name } } else { Traveller {} }
 }
 
 fn ana(take events: List<Event>) -> Employee {
@@ -374,4 +413,26 @@ test "they agree on every run of three postings, on one day or a day apart" {
   })
 
   compare(:suva, [Step { action: :arrive(:ben), then_wait: each(0, 1) }] + postings, [])
+}
+
+test "they agree on every run of three events around a home trip" {
+  set_time_limit(120s)
+  actions: List<Action> = [
+    :go_home(none),
+    :go_home(Child.ben),
+    :come_back(none),
+    :come_back(Child.ben),
+    :post(:lima, :employee, 999),
+    :send(:lima),
+    :evacuate(:suva),
+    :reopen,
+    :arrive(:ben),
+    :depart(:ben),
+    :separate(:employee),
+  ]
+
+  // A trip takes 23 days to earn here, so the second is earned during the run.
+  earning = Step { action: :arrive(:ben), then_wait: 44 }
+  steps = [each(actions), each(actions), each(actions)].map(action => Step { action, then_wait: 1 })
+  compare(:dili, [earning] + steps, [])
 }

@@ -34,6 +34,7 @@ pub data Draft {
 Draft is Json
 
 pub type Policy {
+  pub readonly home: Name,
   pub readonly weighted_days_per_trip: TripPrice,
   pub readonly repayment_months: Months,
   pub readonly credit_months: Months,
@@ -41,7 +42,7 @@ pub type Policy {
   cities: Map<Name, Frozen<City>>,
 }
   claim @grades.any(grade => grade.terms.credit_to_request == 0)
-  claim every name, city in @cities { city.name == name }
+  claim every name, city in @cities { city.name == name and city.is_home == (name == @home) }
 
 pub type Problem = unknown_home(Text) | unknown_grade(city: Text, grade: Text) | no_open_grade
 
@@ -77,6 +78,7 @@ pub fn Policy.new(draft: Draft) -> Policy fails Problem {
   for name, gradings in draft.cities { cities[name] = Frozen.of(draft.city(name, gradings)) }
 
   Policy {
+    home: draft.home,
     weighted_days_per_trip: draft.weighted_days_per_trip,
     repayment_months: draft.repayment_months,
     credit_months: draft.credit_months,
@@ -133,7 +135,8 @@ spec fn Draft.knows_grades_of(self, gradings: Map<Date, Name>) -> Bool {
 }
 
 spec fn Draft.has_terms_of(self, policy: Policy) -> Bool {
-  policy.weighted_days_per_trip == @weighted_days_per_trip
+  policy.home == @home
+    and policy.weighted_days_per_trip == @weighted_days_per_trip
     and policy.repayment_months == @repayment_months
     and policy.credit_months == @credit_months
     and policy.grades.size == @grades.size

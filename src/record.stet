@@ -55,13 +55,15 @@ pub spec fn Record.place(self, member: Member, day: Day) -> Place? {
   place_after(@policy, @by(day), member)
 }
 
-// Temporary duty comes before an evacuation, and a dependent is only ever at the post.
+// A home trip or temporary duty comes before an evacuation, and a dependent is only ever at the
+// post.
 pub spec fn place_after(policy: Policy, past: [Event], member: Member) -> Place? {
   post = post_after(past) else return none
   if member is :dependent(name) {
     return if lives_at_post(past, name) { place_in(policy, post, :posting) } else { none }
   }
 
+  if is_on_trip(past, :employee) { return place_in(policy, policy.home, :home_trip) }
   if duty_after(past) is some(city) { return place_in(policy, city, :temporary_duty) }
   if haven_after(past) is some(city) { return place_in(policy, city, :evacuation) }
   place_in(policy, post, :posting)
@@ -104,32 +106,55 @@ pub spec fn haven_after(past: [Event]) -> Name? {
   }
 }
 
-// Only their own arrival brings a dependent to the post.
-pub spec fn lives_at_post(past: [Event], name: Name) -> Bool {
+// Besides its own end, a trip is ended by whatever else moves the traveller. But an evacuation
+// doesn't end the employee's.
+pub spec fn is_on_trip(past: [Event], member: Member) -> Bool {
   last = past.last() else return false
-  was_at_post = lives_at_post(past[..past.size - 1], name)
+  was_on_trip = is_on_trip(past[..past.size - 1], member)
   match last.change.value {
-    :arrival(who) => was_at_post or who.name == name
-    :departure(who) => was_at_post and who.name != name
+    :home_trip(who) => was_on_trip or who.member() == member
+    :home_trip_end(who) => was_on_trip and who.member() != member
+    :departure(who) => was_on_trip and member != :dependent(who.name)
+    :temporary_duty(_) => was_on_trip and member is not :employee
+    :evacuation(_) => was_on_trip and member is :employee
+    :posting(_) | :separation(_) => false
+    :arrival(_) | :temporary_duty_end | :evacuation_end => was_on_trip
+  }
+}
+
+pub spec fn lives_at_post(past: [Event], name: Name) -> Bool {
+  has_moved_to_post(past, name) and not is_on_trip(past, :dependent(name))
+}
+
+// Only their own arrival moves a dependent to the post, and a home trip doesn't undo that.
+pub spec fn has_moved_to_post(past: [Event], name: Name) -> Bool {
+  last = past.last() else return false
+  had_moved = has_moved_to_post(past[..past.size - 1], name)
+  match last.change.value {
+    :arrival(who) => had_moved or who.name == name
+    :departure(who) => had_moved and who.name != name
     :posting(_) | :evacuation(_) | :separation(_) => false
-    :temporary_duty(_) | :temporary_duty_end | :evacuation_end => was_at_post
+    :temporary_duty(_) | :temporary_duty_end | :evacuation_end => had_moved
+    :home_trip(_) | :home_trip_end(_) => had_moved
   }
 }
 
 // A dependent's day counts only at the post that they moved to, and only if nothing has taken them
-// or the employee's posting away from it since they arrived.
+// or the employee's posting away from it since they arrived, other than a home trip that's over.
 pub proof fn a_dependent_counts_only_at_the_post(recorded: Record, name: Name, day: Day) {
   spec past = recorded.by(day)
 
   claim if recorded.place(:dependent(name), day) is some(place) {
-    place.city.name == post_after(past) and has_stayed(past, name)
+    place.city.name == post_after(past)
+      and has_stayed(past, name)
+      and not is_on_trip(past, :dependent(name))
   }
 
   arrived_and_stayed(past, name)
 }
 
 proof fn arrived_and_stayed(past: [Event], name: Name) {
-  claim if lives_at_post(past, name) { has_stayed(past, name) }
+  claim if has_moved_to_post(past, name) { has_stayed(past, name) }
 
   if past.size > 0 { arrived_and_stayed(past[..past.size - 1], name) }
 }
@@ -170,10 +195,20 @@ pub spec fn can_follow(event: Event, past: [Event], policy: Policy, dependents: 
     :temporary_duty(to) | :evacuation(to) => to.city != post and is_graded(policy, to.city, day)
     :temporary_duty_end => duty_after(past) is not none
     :evacuation_end => haven_after(past) is not none
-    :arrival(who) =>
-      dependents.has(who.name) and not lives_at_post(past, who.name) and haven_after(past) is none
-    :departure(who) => dependents.has(who.name) and lives_at_post(past, who.name)
+    :arrival(who) => dependents.has(who.name)
+      and not has_moved_to_post(past, who.name)
+      and haven_after(past) is none
+    :departure(who) => dependents.has(who.name) and has_moved_to_post(past, who.name)
     :separation(_) => true
+    :home_trip(who) => post != policy.home
+      and is_graded(policy, policy.home, day)
+      and not is_on_trip(past, who.member())
+      and match who.name {
+        none => duty_after(past) is none
+        some(name) => dependents.has(name) and lives_at_post(past, name)
+      }
+    :home_trip_end(who) => is_on_trip(past, who.member())
+      and if who.name is some(name) { dependents.has(name) } else { true }
   }
 }
 

@@ -42,6 +42,7 @@ table describe_reason(reason: Reason) -> Str {
   :posting        => "at post"
   :temporary_duty => "temporary duty"
   :evacuation     => "evacuated"
+  :home_trip      => "home trip"
 }
 
 fn describe_rotation(rotation: Rotation?) -> Text {

@@ -2,7 +2,9 @@
 import time { Date }
 import ./calendar { Day }
 import ./career { Career }
-import ./history { Change, Cost, Dependent, Destination, Employee, Event, Posting, Separation }
+import ./history {
+  Change, Cost, Dependent, Destination, Employee, Event, Posting, Separation, Traveller,
+}
 import ./policy { Name, Policy }
 
 pub const policy_json: Str = embed "../demo/policy.json"
@@ -37,6 +39,14 @@ pub fn evacuated(on: Text, city: Name) -> Event { event(on, :evacuation(Destinat
 pub fn arrives(on: Text, name: Name) -> Event { event(on, :arrival(Dependent { name })) }
 
 pub fn departs(on: Text, name: Name) -> Event { event(on, :departure(Dependent { name })) }
+
+pub fn goes_home(on: Text, name: Name? = none) -> Event {
+  event(on, :home_trip(Traveller { name }))
+}
+
+pub fn comes_back(on: Text, name: Name? = none) -> Event {
+  event(on, :home_trip_end(Traveller { name }))
+}
 
 pub fn resigns(on: Text) -> Event { event(on, :separation(Separation { initiator: :employee })) }
 

@@ -9,8 +9,14 @@ spec fn Status.follows(self, policy: Policy, past: [Event]) -> Bool {
     :serving(assignment) => is_named(policy, assignment.post, record.post_after(past))
       and is_named(policy, assignment.duty, record.duty_after(past))
       and is_named(policy, assignment.haven, record.haven_after(past))
+      and is_named(
+        policy,
+        assignment.trip,
+        if record.is_on_trip(past, :employee) { some(policy.home) } else { none },
+      )
       and every name: Name {
-        assignment.family.has(name) == record.lives_at_post(past, name)
+        assignment.family.has(name) == record.has_moved_to_post(past, name)
+          and assignment.travellers.has(name) == record.is_on_trip(past, :dependent(name))
       }
   }
 }
