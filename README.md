@@ -20,9 +20,9 @@ rotate, which grades of post they may request next, and the relocation costs sti
     Must rotate      2027-03-01 (365 days left)
     May request      B, C, D (hardship credit 205.00)
     Still repayable  0.00
-    Home trips       3 earned, and 74.00 weighted days toward the next
-      Sam (at post)  2 earned, and 483.25 weighted days toward the next
-      Aroha (away)   0 earned, and 322.50 weighted days toward the next
+    Home trips       3 left (3 earned, 0 taken), and 74.00 weighted days toward the next
+      Sam (at post)  2 left (2 earned, 0 taken), and 483.25 weighted days toward the next
+      Aroha (away)   0 left (0 earned, 0 taken), and 322.50 weighted days toward the next
 
 With `--json`, either prints a line of JSON for each employee, which has no `rotation` for a
 posting at home. The exit code is 1 if the policy or a history is refused, 2 for a bad option or an

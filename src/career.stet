@@ -91,6 +91,13 @@ pub fn Career.place_on(self, member: Member, day: Day) -> Place? {
   (try @statuses.on(day)).place_of(member)
 }
 
+pub fn Career.is_on_trip(self, member: Member, day: Day) -> Bool {
+  claim result == record.is_on_trip(@record().by(day), member)
+
+  proof status_on(self, day)
+  @statuses.on(day) is some(:serving(assignment)) and assignment.is_on_trip(member)
+}
+
 pub fn Status.place_of(self, member: Member) -> Place? {
   if self is :serving(assignment) { assignment.place_of(member) } else { none }
 }

@@ -52,6 +52,10 @@ pub fn Event.new(on: StartDate, take change: Change) -> Event {
   Event { on, change: format.Flat(change) }
 }
 
+internal fn Event.is_trip_by(self, member: Member) -> Bool {
+  @change.value is :home_trip(who) and who.member() == member
+}
+
 // A posting or a separation. These are the only events that begin or end a tour.
 pub data Move { on: StartDate, initiator: Initiator }
 

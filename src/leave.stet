@@ -6,16 +6,28 @@ import ./ledger
 import ./policy { TripPrice, WeightedDays }
 import ./record { Record }
 
-pub data Leave { weighted_days: WeightedDays, trips_earned: Int, toward_next_trip: WeightedDays }
+pub data Leave {
+  weighted_days: WeightedDays,
+  trips_earned: Int,
+  trips_taken: Int,
+  trips_left: Int,
+  toward_next_trip: WeightedDays,
+}
 
-// What a member has earned over the whole career, on the days before `today`.
+// What a member has earned over the whole career, on the days before `today`, and has taken by that
+// morning.
 pub fn earned(career: Career, member: Member, today: Day, price: TripPrice) -> Leave {
   claim result.is_earned_by(member, career.record(), today, price)
 
   weighted_days = ledger.weighted_days(career, member, Period.before(today))
+  trips_earned = weighted_days.units / price.units
+  trips_taken =
+    career.events[..career.statuses.changes_by(today)].count(event => event.is_trip_by(member))
   Leave {
     weighted_days,
-    trips_earned: weighted_days.units / price.units,
+    trips_earned,
+    trips_taken,
+    trips_left: trips_earned - trips_taken,
     toward_next_trip: weighted_days % price,
   }
 }
@@ -31,5 +43,7 @@ internal spec fn Leave.is_earned_by(
   @weighted_days.units == ledger.worth(recorded, member, Period.before(today), 0)
     and @trips_earned * price.units + @toward_next_trip.units == @weighted_days.units
     and @trips_earned >= 0
+    and @trips_taken == record.trips_in(recorded.by(today), member)
+    and @trips_taken + @trips_left == @trips_earned
     and 0 <= @toward_next_trip < price
 }

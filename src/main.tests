@@ -1,7 +1,9 @@
 // These tests run the real main on a simulated machine.
 import server/scenarios { CommandResult, run_command, write_file }
 import ./history { Event }
-import ./samples { arrives, departs, duty, evacuated, event, ordered, requested, resigns }
+import ./samples {
+  arrives, comes_back, departs, duty, evacuated, event, goes_home, ordered, requested, resigns,
+}
 
 const demo_staff: Str = embed "../demo/staff.json"
 
@@ -23,15 +25,15 @@ test "the demo's standings" with scenarios {
     Must rotate      2027-03-01 (365 days left)
     May request      B, C, D (hardship credit 205.00)
     Still repayable  0.00
-    Home trips       3 earned, and 74.00 weighted days toward the next
-      Sam (at post)  2 earned, and 483.25 weighted days toward the next
-      Aroha (away)   0 earned, and 322.50 weighted days toward the next
+    Home trips       3 left (3 earned, 0 taken), and 74.00 weighted days toward the next
+      Sam (at post)  2 left (2 earned, 0 taken), and 483.25 weighted days toward the next
+      Aroha (away)   0 left (0 earned, 0 taken), and 322.50 weighted days toward the next
 
     Employee     Tom Reid
     Standing on  2026-03-01
     Post         none, has left the service
     Fell due     6,000.00 on leaving São Paulo, 2026-01-01
-    Home trips   0 earned, and 456.25 weighted days toward the next
+    Home trips   0 left (0 earned, 0 taken), and 456.25 weighted days toward the next
 
     """
   with_demo(() => {
@@ -59,7 +61,7 @@ test "the standing of an evacuee who has left two posts early" with scenarios {
     Still repayable  0.00
     Fell due         500.00 on leaving London, 2022-01-01
     Fell due         1,500.00 on leaving Jakarta, 2023-01-01
-    Home trips       1 earned, and 311.25 weighted days toward the next
+    Home trips       1 left (1 earned, 0 taken), and 311.25 weighted days toward the next
 
     """
   with_demo(() => {
@@ -102,14 +104,18 @@ test "--json prints a line for each employee" with scenarios {
     + `"whereabouts":{"city":"Jakarta","grade":"C","reason":"posting"},`
     + `"rotation":{"due":"2027-03-01","days_left":365},"repayable":0.00,`
     + `"hardship_credit":205.00,"may_request":["B","C","D"]},`
-    + `"leave":{"weighted_days":1694.00,"trips_earned":3,"toward_next_trip":74.00},`
-    + `"dependents":[{"name":"Sam","is_at_post":true,`
-    + `"leave":{"weighted_days":1563.25,"trips_earned":2,"toward_next_trip":483.25}},`
-    + `{"name":"Aroha","is_at_post":false,`
-    + `"leave":{"weighted_days":322.50,"trips_earned":0,"toward_next_trip":322.50}}],`
+    + `"leave":{"weighted_days":1694.00,"trips_earned":3,"trips_taken":0,"trips_left":3,`
+    + `"toward_next_trip":74.00},`
+    + `"dependents":[{"name":"Sam","is_at_post":true,"is_on_home_trip":false,`
+    + `"leave":{"weighted_days":1563.25,"trips_earned":2,"trips_taken":0,"trips_left":2,`
+    + `"toward_next_trip":483.25}},`
+    + `{"name":"Aroha","is_at_post":false,"is_on_home_trip":false,`
+    + `"leave":{"weighted_days":322.50,"trips_earned":0,"trips_taken":0,"trips_left":0,`
+    + `"toward_next_trip":322.50}}],`
     + `"repayments":[]}`
   separated = `{"name":"Tom Reid","on":"2026-03-01","service":{"status":"separated"},`
-    + `"leave":{"weighted_days":456.25,"trips_earned":0,"toward_next_trip":456.25},`
+    + `"leave":{"weighted_days":456.25,"trips_earned":0,"trips_taken":0,"trips_left":0,`
+    + `"toward_next_trip":456.25},`
     + `"dependents":[],"repayments":[{"on":"2026-01-01","post":"São Paulo","amount":6000.00}]}`
   with_demo(() => {
     expect run_command("standing p s --on 2026-03-01 --json")
@@ -134,7 +140,8 @@ test "the JSON before a first posting, and at home" with scenarios {
         + on
         + `","service":`
         + service
-        + `,"leave":{"weighted_days":0.00,"trips_earned":0,"toward_next_trip":0.00},`
+        + `,"leave":{"weighted_days":0.00,"trips_earned":0,"trips_taken":0,"trips_left":0,`
+        + `"toward_next_trip":0.00},`
         + `"dependents":[],"repayments":[]}`
   })
 }
@@ -375,7 +382,7 @@ test "a return after a day elsewhere begins a tour, as do other postings on one 
     Must rotate      2028-01-01 (518 days left)
     May request      A, B, D (hardship credit 576.00)
     Still repayable  0.00
-    Home trips       2 earned, and 73.00 weighted days toward the next
+    Home trips       2 left (2 earned, 0 taken), and 73.00 weighted days toward the next
 
     Employee         Eru
     Standing on      2026-08-01
@@ -384,7 +391,7 @@ test "a return after a day elsewhere begins a tour, as do other postings on one 
     Must rotate      2030-06-30 (1,429 days left)
     May request      A, B, D (hardship credit 545.00)
     Still repayable  0.00
-    Home trips       2 earned, and 42.00 weighted days toward the next
+    Home trips       2 left (2 earned, 0 taken), and 42.00 weighted days toward the next
 
     """
   with_staff([ana, eru], () => {
@@ -409,7 +416,7 @@ test "an evacuee who asks to leave owes only for the new move" with scenarios {
     Must rotate      2029-09-01 (1,431 days left)
     May request      B, D (hardship credit 7.75)
     Still repayable  14,000.00
-    Home trips       0 earned, and 68.75 weighted days toward the next
+    Home trips       0 left (0 earned, 0 taken), and 68.75 weighted days toward the next
 
     """
   with_staff([ben], () => {
@@ -435,12 +442,12 @@ test "going back to the post doesn't bring the cost back, even on the same day" 
     Must rotate      2028-01-01 (822 days left)
     May request      B, D (hardship credit 61.25)
     Still repayable  0.00
-    Home trips       0 earned, and 306.25 weighted days toward the next
+    Home trips       0 left (0 earned, 0 taken), and 306.25 weighted days toward the next
 
     Employee     Cara
     Standing on  2025-10-01
     Post         none, has left the service
-    Home trips   0 earned, and 303.75 weighted days toward the next
+    Home trips   0 left (0 earned, 0 taken), and 303.75 weighted days toward the next
 
     """
   with_staff([ben, cara], () => {
@@ -459,7 +466,7 @@ test "an evacuation cancels the cost from its own day, and no sooner" with scena
     Must rotate      2028-01-01 (1,064 days left)
     May request      B, D (hardship credit 7.75)
     Still repayable  0.00
-    Home trips       0 earned, and 38.75 weighted days toward the next
+    Home trips       0 left (0 earned, 0 taken), and 38.75 weighted days toward the next
 
     Employee         Cara
     Standing on      2025-02-01
@@ -468,7 +475,7 @@ test "an evacuation cancels the cost from its own day, and no sooner" with scena
     Must rotate      2028-01-01 (1,064 days left)
     May request      B, D (hardship credit 7.75)
     Still repayable  6,990.00
-    Home trips       0 earned, and 38.75 weighted days toward the next
+    Home trips       0 left (0 earned, 0 taken), and 38.75 weighted days toward the next
 
     """
   with_staff([ben, cara], () => {
@@ -489,7 +496,7 @@ test "on the day of a posting, the order decides which tour an evacuation is in"
     Must rotate      2029-09-01 (1,431 days left)
     May request      B, D (hardship credit 60.75)
     Still repayable  14,000.00
-    Home trips       0 earned, and 333.75 weighted days toward the next
+    Home trips       0 left (0 earned, 0 taken), and 333.75 weighted days toward the next
 
     Employee         Cara
     Standing on      2025-10-01
@@ -499,7 +506,7 @@ test "on the day of a posting, the order decides which tour an evacuation is in"
     May request      B, D (hardship credit 60.75)
     Still repayable  0.00
     Fell due         4,870.00 on leaving Jakarta, 2025-09-01
-    Home trips       0 earned, and 303.75 weighted days toward the next
+    Home trips       0 left (0 earned, 0 taken), and 303.75 weighted days toward the next
 
     """
   with_staff([ben, cara], () => {
@@ -520,11 +527,203 @@ test "temporary duty and a family's departure cancel nothing" with scenarios {
     Standing on   2025-10-01
     Post          none, has left the service
     Fell due      4,870.00 on leaving Jakarta, 2025-09-01
-    Home trips    0 earned, and 38.75 weighted days toward the next
-      Kai (away)  0 earned, and 38.75 weighted days toward the next
+    Home trips    0 left (0 earned, 0 taken), and 38.75 weighted days toward the next
+      Kai (away)  0 left (0 earned, 0 taken), and 38.75 weighted days toward the next
 
     """
   with_staff([ben], () => {
     expect run_command("standing p s --on 2025-10-01") == CommandResult { stdout }
+  })
+}
+
+fn travelling_family() -> Employee {
+  Employee {
+    name: "Ana",
+    dependents: ["Sam", "Kit"],
+    events: [
+      requested("2025-01-01", "Port Moresby", 10920),
+      arrives("2025-01-01", "Sam"),
+      arrives("2025-01-02", "Kit"),
+      goes_home("2025-09-28"),
+      goes_home("2025-09-28", "Sam"),
+      comes_back("2025-10-18"),
+      comes_back("2025-10-28", "Sam"),
+      goes_home("2025-12-20", "Kit"),
+    ],
+  }
+}
+
+test "each person spends their own trips, and one that's only booked isn't taken" with scenarios {
+  stdout = """
+    Employee           Ana
+    Standing on        2025-10-20
+    Post               Port Moresby, since 2025-01-01
+    Now in             Port Moresby, grade D (at post)
+    Must rotate        2026-07-01 (254 days left)
+    May request        B, D (hardship credit 272.00)
+    Still repayable    5,080.00
+    Home trips         0 left (1 earned, 1 taken), and 4.00 weighted days toward the next
+      Sam (home trip)  0 left (1 earned, 1 taken), and 0.00 weighted days toward the next
+      Kit (at post)    1 left (1 earned, 0 taken), and 42.00 weighted days toward the next
+
+    """
+  with_staff([travelling_family()], () => {
+    expect run_command("standing p s --on 2025-10-20") == CommandResult { stdout }
+  })
+}
+
+test "a trip is a row at home for the employee, and no row for a dependent" with scenarios {
+  stdout = """
+    Who    From        Through     City          Why        Grade  Days  Weighted
+    Ana    2025-01-01  2025-09-27  Port Moresby  at post    D       270    540.00
+    Ana    2025-09-28  2025-10-17  Wellington    home trip  A        20      0.00
+    Ana    2025-10-18  2025-11-30  Port Moresby  at post    D        44     88.00
+      Sam  2025-01-01  2025-09-27  Port Moresby  at post    D       270    540.00
+      Sam  2025-10-28  2025-11-30  Port Moresby  at post    D        34     68.00
+      Kit  2025-01-02  2025-11-30  Port Moresby  at post    D       333    666.00
+
+    """
+  with_staff([travelling_family()], () => {
+    expect run_command("days p s --on 2025-12-01") == CommandResult { stdout }
+  })
+}
+
+test "the JSON on the first morning of a trip" with scenarios {
+  stdout = `{"name":"Ana","on":"2025-09-28",`
+    + `"service":{"status":"serving","post":"Port Moresby","since":"2025-01-01",`
+    + `"whereabouts":{"city":"Wellington","grade":"A","reason":"home_trip"},`
+    + `"rotation":{"due":"2026-07-01","days_left":276},"repayable":5520.00,`
+    + `"hardship_credit":270.00,"may_request":["B","D"]},`
+    + `"leave":{"weighted_days":540.00,"trips_earned":1,"trips_taken":1,"trips_left":0,`
+    + `"toward_next_trip":0.00},`
+    + `"dependents":[{"name":"Sam","is_at_post":false,"is_on_home_trip":true,`
+    + `"leave":{"weighted_days":540.00,"trips_earned":1,"trips_taken":1,"trips_left":0,`
+    + `"toward_next_trip":0.00}},`
+    + `{"name":"Kit","is_at_post":true,"is_on_home_trip":false,`
+    + `"leave":{"weighted_days":538.00,"trips_earned":0,"trips_taken":0,"trips_left":0,`
+    + `"toward_next_trip":538.00}}],`
+    + `"repayments":[]}`
+    + "\n"
+  with_staff([travelling_family()], () => {
+    expect run_command("standing p s --on 2025-09-28 --json") == CommandResult { stdout }
+  })
+}
+
+fn went_home_with_jo(name: Name, later: List<Event>) -> Employee {
+  earlier: List<Event> = [
+    requested("2025-01-01", "Port Moresby", 10920),
+    arrives("2025-01-01", "Jo"),
+    goes_home("2025-10-01"),
+    goes_home("2025-10-01", "Jo"),
+  ]
+  Employee { name, dependents: ["Jo"], events: earlier + later }
+}
+
+test "an evacuation ends a dependent's trip, and waits for the employee's" with scenarios {
+  evacuation = evacuated("2025-10-10", "Jakarta")
+  ben = went_home_with_jo("Ben", [evacuation])
+  cal = went_home_with_jo("Cal", [evacuation, comes_back("2025-10-21")])
+  stdout = """
+    Employee         Ben
+    Standing on      2025-11-01
+    Post             Port Moresby, since 2025-01-01
+    Now in           Wellington, grade A (home trip)
+    Must rotate      2026-07-01 (242 days left)
+    May request      B, D (hardship credit 273.00)
+    Still repayable  0.00
+    Home trips       0 left (1 earned, 1 taken), and 6.00 weighted days toward the next
+      Jo (away)      0 left (1 earned, 1 taken), and 6.00 weighted days toward the next
+
+    Employee         Cal
+    Standing on      2025-11-01
+    Post             Port Moresby, since 2025-01-01
+    Now in           Jakarta, grade B (evacuated)
+    Must rotate      2026-07-01 (242 days left)
+    May request      B, D (hardship credit 275.75)
+    Still repayable  0.00
+    Home trips       0 left (1 earned, 1 taken), and 19.75 weighted days toward the next
+      Jo (away)      0 left (1 earned, 1 taken), and 6.00 weighted days toward the next
+
+    """
+  with_staff([ben, cal], () => {
+    expect run_command("standing p s --on 2025-11-01") == CommandResult { stdout }
+  })
+}
+
+test "a trip that an evacuation ended can't be ended again" with scenarios {
+  ben = went_home_with_jo("Ben", [
+    evacuated("2025-10-10", "Jakarta"),
+    event("2025-10-15", :evacuation_end),
+    comes_back("2025-10-21"),
+    comes_back("2025-10-21", "Jo"),
+  ])
+  stderr = "postings: employee 1, Ben: event 8, on 2025-10-21: the traveller isn't on a home trip\n"
+  with_staff([ben], () => {
+    expect run_command("standing p s --on 2025-11-01") == CommandResult { exit_code: 1, stderr }
+  })
+}
+
+test "a trip stays spent, whatever ends it and however soon" with scenarios {
+  dee = went_home_with_jo("Dee", [requested("2025-10-21", "London")])
+  eru = went_home_with_jo("Eru", [
+    duty("2025-10-11", "Jakarta"),
+    departs("2025-10-15", "Jo"),
+    event("2025-10-21", :temporary_duty_end),
+  ])
+  fay = Employee {
+    name: "Fay",
+    events: [
+      ordered("2025-01-01", "Port Moresby"),
+      goes_home("2025-10-01"),
+      comes_back("2025-10-01"),
+    ],
+  }
+
+  stdout = """
+    Employee         Dee
+    Standing on      2025-11-01
+    Post             London, since 2025-10-21
+    Now in           London, grade A (at post)
+    Must rotate      2029-10-21 (1,450 days left)
+    May request      B, D (hardship credit 273.00)
+    Still repayable  0.00
+    Fell due         5,060.00 on leaving Port Moresby, 2025-10-21
+    Home trips       0 left (1 earned, 1 taken), and 17.00 weighted days toward the next
+      Jo (away)      0 left (1 earned, 1 taken), and 6.00 weighted days toward the next
+
+    Employee         Eru
+    Standing on      2025-11-01
+    Post             Port Moresby, since 2025-01-01
+    Now in           Port Moresby, grade D (at post)
+    Must rotate      2026-07-01 (242 days left)
+    May request      B, D (hardship credit 286.50)
+    Still repayable  4,840.00
+    Home trips       0 left (1 earned, 1 taken), and 40.50 weighted days toward the next
+      Jo (away)      0 left (1 earned, 1 taken), and 6.00 weighted days toward the next
+
+    Employee         Fay
+    Standing on      2025-11-01
+    Post             Port Moresby, since 2025-01-01
+    Now in           Port Moresby, grade D (at post)
+    Must rotate      2026-07-01 (242 days left)
+    May request      A, B, D (hardship credit 304.00)
+    Still repayable  0.00
+    Home trips       0 left (1 earned, 1 taken), and 68.00 weighted days toward the next
+
+    """
+  with_staff([dee, eru, fay], () => {
+    expect run_command("standing p s --on 2025-11-01") == CommandResult { stdout }
+  })
+}
+
+test "someone who's posted at home can't take a trip" with scenarios {
+  events = [
+    ordered("2025-01-01", "Port Moresby"),
+    ordered("2026-01-01", "Wellington"),
+    goes_home("2026-01-01"),
+  ]
+  stderr = "postings: employee 1, Gus: event 3, on 2026-01-01: the employee is posted at home\n"
+  with_staff([Employee { name: "Gus", events }], () => {
+    expect run_command("standing p s --on 2026-02-01") == CommandResult { exit_code: 1, stderr }
   })
 }

@@ -63,6 +63,8 @@ type Clerk {
   children_on_trips: List<Child> = [],
   own_time: Int = 0,
   child_time: [Int; 2] = [0, 0],
+  own_trips: Int = 0,
+  child_trips: [Int; 2] = [0, 0],
   own_stays: List<Stay> = [],
   child_stays: [List<Stay>; 2] = [[], []],
   bonuses: List<(Date, Int)> = [],
@@ -221,10 +223,14 @@ fn Clerk.apply(edit self, action: Action) {
       @close_tour(initiator)
       @has_left = true
     }
-    :go_home(none) => @is_on_trip = true
+    :go_home(none) => {
+      @is_on_trip = true
+      @own_trips += 1
+    }
     :go_home(some(child)) => {
       @family.retain(other => other != child)
       @children_on_trips.push(child)
+      @child_trips[Int(child)] += 1
     }
     :come_back(none) => @is_on_trip = false
     :come_back(some(child)) => {
@@ -234,10 +240,12 @@ fn Clerk.apply(edit self, action: Action) {
   }
 }
 
-fn leave_for(hundredths: Int) -> Leave {
+fn leave_for(hundredths: Int, trips_taken: Int) -> Leave {
   Leave {
     weighted_days: WeightedDays.units(hundredths),
     trips_earned: hundredths / trip_price,
+    trips_taken,
+    trips_left: hundredths / trip_price - trips_taken,
     toward_next_trip: WeightedDays.units(hundredths % trip_price),
   }
 }
@@ -266,11 +274,12 @@ fn Clerk.standing(self) -> Standing {
     name: "Ana",
     on: @today,
     service: @service(),
-    leave: leave_for(@own_time),
+    leave: leave_for(@own_time, @own_trips),
     dependents: Child.all.map(child => DependentStanding {
       name: child.name,
       is_at_post: @family.has(child),
-      leave: leave_for(@child_time[Int(child)]),
+      is_on_home_trip: @children_on_trips.has(child),
+      leave: leave_for(@child_time[Int(child)], @child_trips[Int(child)]),
     }),
     repayments: @repayments,
   }

@@ -122,6 +122,11 @@ pub spec fn is_on_trip(past: [Event], member: Member) -> Bool {
   }
 }
 
+// Every trip that has begun is spent, however it ended.
+pub spec fn trips_in(past: [Event], member: Member) -> Int {
+  past.count(event => event.change.value is :home_trip(who) and who.member() == member)
+}
+
 pub spec fn lives_at_post(past: [Event], name: Name) -> Bool {
   has_moved_to_post(past, name) and not is_on_trip(past, :dependent(name))
 }

@@ -20,7 +20,14 @@ pub fn of_standing(found: Standing) -> Text {
 
   facts.push(["Home trips", describe_leave(found.leave)])
   for dependent in found.dependents {
-    presence = if dependent.is_at_post { "at post" } else { "away" }
+    presence = if dependent.is_at_post {
+      "at post"
+    } else if dependent.is_on_home_trip {
+      "home trip"
+    } else {
+      "away"
+    }
+
     facts.push(["  {dependent.name} ({presence})", describe_leave(dependent.leave)])
   }
 
@@ -52,7 +59,8 @@ fn describe_rotation(rotation: Rotation?) -> Text {
 }
 
 fn describe_leave(earned: Leave) -> Text {
-  "{earned.trips_earned} earned, and {earned.toward_next_trip} weighted days toward the next"
+  "{earned.trips_left} left ({earned.trips_earned} earned, {earned.trips_taken} taken), "
+    + "and {earned.toward_next_trip} weighted days toward the next"
 }
 
 pub fn of_statement(found: Statement) -> Text {

@@ -40,7 +40,7 @@ pub data Whereabouts { city: Name, grade: Name, reason: Reason }
 // `days_left` is negative once the rotation is overdue.
 pub data Rotation { due: Date, days_left: DayCount }
 
-pub data DependentStanding { name: Name, is_at_post: Bool, leave: Leave }
+pub data DependentStanding { name: Name, is_at_post: Bool, is_on_home_trip: Bool, leave: Leave }
 
 Standing is Json
 Service is Json { tag = :member("status") }
@@ -81,6 +81,7 @@ pub fn Standing.new(policy: Policy, employee: Employee, on: Date) -> Standing fa
     dependents: employee.dependents.map(name => DependentStanding {
       name,
       is_at_post: career.place_on(:dependent(name), today) is not none,
+      is_on_home_trip: career.is_on_trip(:dependent(name), today),
       leave: leave.earned(career, :dependent(name), today, price),
     }),
     repayments: relocation.repayments(begun, policy.repayment_months),
@@ -204,6 +205,8 @@ spec fn Standing.has_each_members_leave(self, recorded: Record, dependents: [Nam
     and every at, dependent in @dependents {
       dependent.name == dependents[at]
         and dependent.is_at_post == (recorded.place(:dependent(dependent.name), today) is not none)
+        and dependent.is_on_home_trip
+          == record.is_on_trip(recorded.by(today), :dependent(dependent.name))
         and dependent.leave.is_earned_by(:dependent(dependent.name), recorded, today, price)
     }
 }

@@ -22,12 +22,25 @@ test "the whole standing of an evacuated family" {
       hardship_credit: 273,
       may_request: ["B", "C", "D"],
     }),
-    leave: Leave { weighted_days: 556, trips_earned: 1, toward_next_trip: 16 },
+    leave: Leave {
+      weighted_days: 556,
+      trips_earned: 1,
+      trips_taken: 0,
+      trips_left: 1,
+      toward_next_trip: 16,
+    },
     dependents: [
       DependentStanding {
         name: "Ben",
         is_at_post: false,
-        leave: Leave { weighted_days: 484, trips_earned: 0, toward_next_trip: 484 },
+        is_on_home_trip: false,
+        leave: Leave {
+          weighted_days: 484,
+          trips_earned: 0,
+          trips_taken: 0,
+          trips_left: 0,
+          toward_next_trip: 484,
+        },
       },
     ],
     repayments: [],

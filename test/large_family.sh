@@ -27,7 +27,7 @@ ulimit -t 15
 
 "$PROGRAM" standing policy.json staff.json --on 1500-01-08 > out
 test "$(grep -c '^  D.* (at post)' out)" = 1500
-grep -q '^  D1500 (at post)  7 earned' out
+grep -q '^  D1500 (at post)  7 left (7 earned, 0 taken)' out
 
 "$PROGRAM" days policy.json staff.json --on 1500-01-08 > out
 test "$(grep -c 'at post' out)" = 1501

@@ -30,12 +30,12 @@ staff() {
 
 staff 5000 40 > many.json
 "$PROGRAM" standing policy.json many.json --on 0040-01-01 > out
-test "$(grep -c ' 1461000000000 earned' out)" = 10000
+test "$(grep -c ' 1461000000000 left (1461000000000 earned, 0 taken)' out)" = 10000
 
 # There are 3,652,424 days before the calendar's last.
 staff 1 9900 > long.json
 "$PROGRAM" standing policy.json long.json --on 9999-12-31 > out
-test "$(grep -c ' 365242400000000 earned' out)" = 2
+test "$(grep -c ' 365242400000000 left (365242400000000 earned, 0 taken)' out)" = 2
 test "$(grep -c '^Fell due' out)" = 9899
 "$PROGRAM" days policy.json long.json --on 9999-12-31 > out
 test "$(grep -c 'at post' out)" = 19800
