@@ -5,7 +5,8 @@ import time { Date }
 import ./assignment { Assignment, Conflict, Member, Place }
 import ./calendar { Day }
 import ./history { Change, Employee, Event }
-import ./policy { City, Name, Policy }
+import ./leave { Balance }
+import ./policy { City, Name, Policy, WeightedDays }
 import ./record { Record }
 import ./timeline { Timeline }
 
@@ -33,6 +34,7 @@ pub type Problem =
   | separated
   | same_day_return
   | conflict(Conflict)
+  | unearned_trip(short_by: WeightedDays)
 
 Problem is Shown {
   fn text(self) -> Text {
@@ -45,6 +47,8 @@ Problem is Shown {
       :separated => "the employee has already left the service"
       :same_day_return => "that city was the employee's post on the day before"
       :conflict(conflict) => conflict.message
+      :unearned_trip(short_by) =>
+        "the traveller has no trip left, and is {short_by} weighted days short"
     }
   }
 }
@@ -115,13 +119,14 @@ fn replay(policy: Policy, dependents: Set<Name>, events: [Event]) -> Career {
   claim if succeeds { identical(result.record(), Record { policy, events }) }
 
   var career = Career { events: [], statuses: Timeline.new(), policy: proof_only(policy) }
+  var balances = Map<Member, Balance>()
   for at, event in events {
     invariant identical(career.policy, policy) and identical(career.events, events[..at])
     invariant every done in 0..at {
       record.can_follow(events[done], events[..done], policy, dependents.keys())
     }
 
-    career.add(event, policy, dependents) catch failure {
+    career.add(event, policy, dependents, edit balances) catch failure {
       problem = match failure {
         Problem(found) => found
         Conflict(conflict) => Problem.conflict(conflict)
@@ -134,7 +139,13 @@ fn replay(policy: Policy, dependents: Set<Name>, events: [Event]) -> Career {
   career
 }
 
-fn Career.add(edit self, event: Event, policy: Policy, dependents: Set<Name>) {
+fn Career.add(
+  edit self,
+  event: Event,
+  policy: Policy,
+  dependents: Set<Name>,
+  edit balances: Map<Member, Balance>,
+) {
   proved require identical(@policy, policy)
 
   claim succeeds == record.can_follow(event, old @events, policy, dependents.keys())
@@ -149,6 +160,12 @@ fn Career.add(edit self, event: Event, policy: Policy, dependents: Set<Name>) {
 
   proof post_before(@statuses, policy, @events, day)
   if is_same_day_return(event, @statuses) { fail Problem.same_day_return }
+
+  if event.change.value is :home_trip(who) {
+    traveller = who.member()
+    balance = balances.get(traveller) else Balance {}
+    balances[traveller] = balance.after_trip(self, traveller, day, policy.weighted_days_per_trip)
+  }
 
   @events.push(event)
   @statuses.change(day, status)

@@ -144,3 +144,32 @@ test "nobody goes home before the home city has a grade" {
   employee = Employee { name: "Ana", dependents: ["Ben"], events: after_years_abroad([trip]) }
   expect Career(late, employee) fails :bad_event(3, _, :ungraded_city("Wellington"))
 }
+
+test "a trip can be taken on the morning that it's earned, and only once" {
+  posted = ordered("2025-01-01", "Port Moresby")
+  trip = goes_home("2025-09-28")
+  expect career_of([posted, goes_home("2025-09-27")]) fails :bad_event(2, _, :unearned_trip(2))
+  expect refusal([posted, trip]) == "accepted"
+  expect career_of([posted, trip, comes_back("2025-09-28"), trip]) fails :bad_event(
+    4,
+    _,
+    :unearned_trip(540),
+  )
+}
+
+test "nobody can spend another's trip" {
+  events = after_years_abroad([arrives("2024-01-01", "Cleo"), goes_home("2024-01-11", "Cleo")])
+  expect career_of(events) fails :bad_event(4, _, :unearned_trip(520))
+}
+
+test "an unearned trip is named before a later fault, but after any other of its own" {
+  posted = ordered("2025-01-01", "Port Moresby")
+  trip = goes_home("2025-01-02")
+  later = each(ordered("2026-01-01", "Oslo"), ordered("2024-01-01", "London"))
+  expect career_of([posted, trip, later]) fails :bad_event(2, _, :unearned_trip(538))
+  expect career_of([posted, duty("2025-01-01", "London"), trip]) fails :bad_event(
+    3,
+    _,
+    :conflict(:on_duty),
+  )
+}

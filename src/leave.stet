@@ -1,7 +1,7 @@
 // Turns weighted time abroad into home trips.
 import ./assignment { Member }
 import ./calendar { Day, Period }
-import ./career { Career }
+import ./career { Career, Problem }
 import ./ledger
 import ./policy { TripPrice, WeightedDays }
 import ./record { Record }
@@ -32,7 +32,24 @@ pub fn earned(career: Career, member: Member, today: Day, price: TripPrice) -> L
   }
 }
 
+// The weighted days that someone had left after their latest trip. Keeping it saves adding up the
+// whole career again for each trip.
+pub data Balance { as_of: Day = calendar.first_day, unspent: WeightedDays = 0 }
+
+pub fn Balance.after_trip(
+  self,
+  career: Career,
+  member: Member,
+  day: Day,
+  price: TripPrice,
+) -> Balance {
+  available = @unspent + ledger.weighted_days(career, member, Period { from: @as_of, until: day })
+  if available < price { fail Problem.unearned_trip(price - available) }
+  Balance { as_of: day, unspent: available - price }
+}
+
 // The time is the member's own. None of it is lost or made up, and no whole trip is held back.
+// No more trips are taken than were earned.
 internal spec fn Leave.is_earned_by(
   self,
   member: Member,
@@ -45,5 +62,6 @@ internal spec fn Leave.is_earned_by(
     and @trips_earned >= 0
     and @trips_taken == record.trips_in(recorded.by(today), member)
     and @trips_taken + @trips_left == @trips_earned
+    and @trips_left >= 0
     and 0 <= @toward_next_trip < price
 }

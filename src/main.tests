@@ -727,3 +727,19 @@ test "someone who's posted at home can't take a trip" with scenarios {
     expect run_command("standing p s --on 2026-02-01") == CommandResult { exit_code: 1, stderr }
   })
 }
+
+test "a booked trip is checked against what's earned and spent by its own day" with scenarios {
+  events = [
+    ordered("2025-01-01", "Port Moresby"),
+    arrives("2025-01-01", "Kit"),
+    goes_home("2025-10-01", "Kit"),
+    comes_back("2025-10-11", "Kit"),
+    goes_home("2026-07-04", "Kit"),
+  ]
+  stderr = "postings: employee 1, Ana: event 5, on 2026-07-04: "
+    + "the traveller has no trip left, and is 2.00 weighted days short\n"
+  command = "{each("standing", "days")} p s --on 2025-06-01"
+  with_staff([Employee { name: "Ana", dependents: ["Kit"], events }], () => {
+    expect run_command(command) == CommandResult { exit_code: 1, stderr }
+  })
+}

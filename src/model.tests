@@ -2,6 +2,7 @@
 // its rules.
 import time { Date }
 import ./assignment { Reason }
+import ./career { Refusal }
 import ./history {
   Change, Dependent, Destination, Employee, Event, Initiator, Money, Posting, Separation, Traveller,
 }
@@ -194,6 +195,17 @@ fn Clerk.accepts(self, action: Action) -> Bool {
   }
 }
 
+// How far the traveller is from having a trip left, in hundredths. It's 0 if they have one.
+fn Clerk.shortfall(self, action: Action) -> Int {
+  (served, taken) = match action {
+    :go_home(none) => (@own_time, @own_trips)
+    :go_home(some(child)) => (@child_time[Int(child)], @child_trips[Int(child)])
+    else => return 0
+  }
+
+  if served / trip_price > taken { 0 } else { trip_price - served % trip_price }
+}
+
 fn Clerk.apply(edit self, action: Action) {
   match action {
     :post(town, initiator, cents) => {
@@ -347,6 +359,11 @@ fn ana(take events: List<Event>) -> Employee {
   Employee { name: "Ana", dependents: ["ben", "cleo"], events }
 }
 
+fn refusal_of(policy: Policy, employee: Employee) -> Refusal? {
+  _ = Standing(policy, employee, opening) catch refusal { return refusal }
+  none
+}
+
 // Checks that both refuse the same steps, and agree on the standing and the statement on every day.
 // The library is given the whole history, so this also shows that later events don't change an
 // earlier answer.
@@ -364,7 +381,11 @@ fn compare(first_post: Town, steps: [Step], regradings: [Regrading]) {
   var expected = List<(Standing, Statement)>()
   for step in steps {
     event = Event(clerk.today, step.action.change())
-    if clerk.accepts(step.action) {
+    shortfall = WeightedDays.units(clerk.shortfall(step.action))
+    if clerk.accepts(step.action) and shortfall > 0 {
+      refusal = refusal_of(policy, ana(events + [event]))
+      expect refusal == :bad_event(events.size + 1, clerk.today, :unearned_trip(shortfall))
+    } else if clerk.accepts(step.action) {
       clerk.apply(step.action)
       events.push(event)
     } else {
@@ -444,4 +465,21 @@ test "they agree on every run of three events around a home trip" {
   earning = Step { action: :arrive(:ben), then_wait: 44 }
   steps = [each(actions), each(actions), each(actions)].map(action => Step { action, then_wait: 1 })
   compare(:dili, [earning] + steps, [])
+}
+
+data Holiday { who: Child?, days_away: Gap, days_back: Gap }
+
+// Few of the histories that are generated above last long enough for one person's second trip.
+test "they agree on a family that keeps going home" (
+  holidays: [Holiday; 8],
+  regradings: List<Regrading>,
+) {
+  set_time_limit(120s)
+  var steps = Child.all.map(child => Step { action: :arrive(child), then_wait: 10 })
+  for holiday in holidays {
+    steps.push(Step { action: :go_home(holiday.who), then_wait: holiday.days_away })
+    steps.push(Step { action: :come_back(holiday.who), then_wait: holiday.days_back })
+  }
+
+  compare(:dili, steps, regradings)
 }

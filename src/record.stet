@@ -1,8 +1,9 @@
 // What a history says about each day, read straight from its events. This is the language of the
 // claims: none of it runs, and it shares no rule with the code that folds the events.
 import ./assignment { Member, Place, Reason }
-import ./calendar { Day }
+import ./calendar { Day, Period }
 import ./history { Employee, Event }
+import ./ledger
 import ./policy { Name, Policy }
 
 pub spec data Record { policy: Policy, events: List<Event> }
@@ -208,6 +209,12 @@ pub spec fn can_follow(event: Event, past: [Event], policy: Policy, dependents: 
     :home_trip(who) => post != policy.home
       and is_graded(policy, policy.home, day)
       and not is_on_trip(past, who.member())
+      and has_earned(
+        Record { policy, events: past },
+        who.member(),
+        day,
+        trips_in(past, who.member()) + 1,
+      )
       and match who.name {
         none => duty_after(past) is none
         some(name) => dependents.has(name) and lives_at_post(past, name)
@@ -215,6 +222,14 @@ pub spec fn can_follow(event: Event, past: [Event], policy: Policy, dependents: 
     :home_trip_end(who) => is_on_trip(past, who.member())
       and if who.name is some(name) { dependents.has(name) } else { true }
   }
+}
+
+// Whether the member's own days before `day` have earned that many trips.
+pub spec fn has_earned(recorded: Record, member: Member, day: Day, trips: Int) -> Bool {
+  opaque
+
+  trips * recorded.policy.weighted_days_per_trip.units
+    <= ledger.worth(recorded, member, Period.before(day), 0)
 }
 
 spec fn is_graded(policy: Policy, name: Name, day: Day) -> Bool {
