@@ -19,6 +19,9 @@ pub type Assignment {
 }
   // Nobody lives at an evacuated post.
   claim @haven is none or @family.is_empty()
+  claim every name: Name {
+    if @travellers.has(name) { @family.has(name) }
+  }
 
 pub table Conflict | message: Str {
   same_city        | "the employee is already posted to that city"

@@ -22,6 +22,7 @@ pub type Career {
   claim every entry in @statuses.entries { entry.value.is_graded_by(entry.from) }
   claim follows_events(@statuses, @policy, @events)
   claim record.is_one_service(@events)
+  claim leave.is_never_overdrawn(Record { policy: @policy, events: @events })
 
 pub spec fn Career.record(self) -> Record { Record { policy: @policy, events: @events } }
 
@@ -79,6 +80,12 @@ pub fn Career.new(policy: Policy, employee: Employee) -> Career {
     if not dependents.add(name) { fail Refusal.repeated_dependent(name) }
   }
 
+  proof same_names_allow_same_events(
+    dependents.keys(),
+    employee.dependents,
+    employee.events,
+    policy,
+  )
   replay(policy, dependents, employee.events)
 }
 
@@ -122,6 +129,7 @@ fn replay(policy: Policy, dependents: Set<Name>, events: [Event]) -> Career {
   var balances = Map<Member, Balance>()
   for at, event in events {
     invariant identical(career.policy, policy) and identical(career.events, events[..at])
+    invariant leave.are_balances_of(balances, career.record())
     invariant every done in 0..at {
       record.can_follow(events[done], events[..done], policy, dependents.keys())
     }
@@ -146,16 +154,19 @@ fn Career.add(
   dependents: Set<Name>,
   edit balances: Map<Member, Balance>,
 ) {
-  proved require identical(@policy, policy)
+  proved require identical(@policy, policy) and leave.are_balances_of(balances, @record())
 
   claim succeeds == record.can_follow(event, old @events, policy, dependents.keys())
   claim if succeeds {
-    identical(@events, old @events + [event]) and identical(@policy, policy)
+    identical(@events, old @events + [event])
+      and identical(@policy, policy)
+      and leave.are_balances_of(balances, @record())
   }
 
   day = event.on.day_number()
   if @statuses.changes_after(day) { fail Problem.out_of_order }
   latest = @statuses.entries.last()?.value else Status.not_yet_posted
+  proof next_status(latest, event, @events, policy, dependents)
   status = latest.after(event, policy, dependents)
 
   proof post_before(@statuses, policy, @events, day)
@@ -167,6 +178,9 @@ fn Career.add(
     balances[traveller] = balance.after_trip(self, traveller, day, policy.weighted_days_per_trip)
   }
 
+  spec extended = Record { policy, events: @events + [event] }
+  proof leave.balances_stay(old balances, balances, @record(), event, extended)
+  proof leave.stays_in_credit(@record(), event, extended)
   @events.push(event)
   @statuses.change(day, status)
 }

@@ -1,7 +1,10 @@
-// Turns weighted time abroad into home trips.
+// Turns weighted time abroad into home trips, and spends them.
+part proofs/leave
+
 import ./assignment { Member }
 import ./calendar { Day, Period }
-import ./career { Career, Problem }
+import ./career { Career, Problem, past_is_a_prefix }
+import ./history { Event }
 import ./ledger
 import ./policy { TripPrice, WeightedDays }
 import ./record { Record }
@@ -18,7 +21,15 @@ pub data Leave {
 // morning.
 pub fn earned(career: Career, member: Member, today: Day, price: TripPrice) -> Leave {
   claim result.is_earned_by(member, career.record(), today, price)
+  claim if price == career.record().policy.weighted_days_per_trip { result.trips_left >= 0 }
 
+  proof past_is_a_prefix(career, today)
+  prove record.has_earned(
+    career.record(),
+    member,
+    today,
+    record.trips_in(career.record().by(today), member),
+  )
   weighted_days = ledger.weighted_days(career, member, Period.before(today))
   trips_earned = weighted_days.units / price.units
   trips_taken =
@@ -43,13 +54,23 @@ pub fn Balance.after_trip(
   day: Day,
   price: TripPrice,
 ) -> Balance {
+  spec recorded = career.record()
+
+  proved require @is_of(member, recorded) and @as_of <= day
+  proved require price == recorded.policy.weighted_days_per_trip
+
+  claim succeeds
+    == record.has_earned(recorded, member, day, record.trips_in(recorded.events, member) + 1)
+  claim if succeeds { result.is_after_trip(member, recorded, day) }
+
+  proof ledger.worth_splits(recorded, member, @as_of, day)
+  proof ledger.worth_is_bounded(recorded, member, Period.before(day), 0)
   available = @unspent + ledger.weighted_days(career, member, Period { from: @as_of, until: day })
   if available < price { fail Problem.unearned_trip(price - available) }
   Balance { as_of: day, unspent: available - price }
 }
 
 // The time is the member's own. None of it is lost or made up, and no whole trip is held back.
-// No more trips are taken than were earned.
 internal spec fn Leave.is_earned_by(
   self,
   member: Member,
@@ -62,6 +83,5 @@ internal spec fn Leave.is_earned_by(
     and @trips_earned >= 0
     and @trips_taken == record.trips_in(recorded.by(today), member)
     and @trips_taken + @trips_left == @trips_earned
-    and @trips_left >= 0
     and 0 <= @toward_next_trip < price
 }

@@ -119,7 +119,7 @@ pub fn Policy.from_json(source: [u8]) -> Policy fails Problem | json.Error {
 }
 
 internal fn Policy.city(self, name: Name) -> Frozen<City>? {
-  claim if result is some(city) { city.name == name }
+  claim if result is some(city) { city.name == name and city.is_home == (name == @home) }
 
   @cities.get(name)
 }

@@ -190,14 +190,35 @@ pub spec fn has_no_repeats(names: [Name]) -> Bool {
 pub spec fn can_follow(event: Event, past: [Event], policy: Policy, dependents: [Name]) -> Bool {
   day = event.on.day_number()
   if past.last() is some(last) and day < last.on.day_number() { return false }
+  fits_whereabouts(event, past, policy, dependents) and match event.change.value {
+    :posting(to) => post_on(past, day - 1) != to.city
+    :home_trip(who) => has_earned(
+      Record { policy, events: past },
+      who.member(),
+      day,
+      trips_in(past, who.member()) + 1,
+    )
+    else => true
+  }
+}
+
+// Whether an event makes sense, given where `past` leaves the family.
+pub spec fn fits_whereabouts(
+  event: Event,
+  past: [Event],
+  policy: Policy,
+  dependents: [Name],
+) -> Bool {
+  opaque
+
+  day = event.on.day_number()
   post = post_after(past)
     else return past.is_empty()
       and event.change.value is :posting(to)
       and is_graded(policy, to.city, day)
 
   match event.change.value {
-    :posting(to) =>
-      to.city != post and post_on(past, day - 1) != to.city and is_graded(policy, to.city, day)
+    :posting(to) => to.city != post and is_graded(policy, to.city, day)
     :temporary_duty(to) | :evacuation(to) => to.city != post and is_graded(policy, to.city, day)
     :temporary_duty_end => duty_after(past) is not none
     :evacuation_end => haven_after(past) is not none
@@ -209,12 +230,6 @@ pub spec fn can_follow(event: Event, past: [Event], policy: Policy, dependents: 
     :home_trip(who) => post != policy.home
       and is_graded(policy, policy.home, day)
       and not is_on_trip(past, who.member())
-      and has_earned(
-        Record { policy, events: past },
-        who.member(),
-        day,
-        trips_in(past, who.member()) + 1,
-      )
       and match who.name {
         none => duty_after(past) is none
         some(name) => dependents.has(name) and lives_at_post(past, name)

@@ -201,6 +201,7 @@ spec fn Standing.has_each_members_leave(self, recorded: Record, dependents: [Nam
   today = @on.day_number()
   price = recorded.policy.weighted_days_per_trip
   @leave.is_earned_by(:employee, recorded, today, price)
+    and @leave.trips_left >= 0
     and @dependents.size == dependents.size
     and every at, dependent in @dependents {
       dependent.name == dependents[at]
@@ -208,6 +209,7 @@ spec fn Standing.has_each_members_leave(self, recorded: Record, dependents: [Nam
         and dependent.is_on_home_trip
           == record.is_on_trip(recorded.by(today), :dependent(dependent.name))
         and dependent.leave.is_earned_by(:dependent(dependent.name), recorded, today, price)
+        and dependent.leave.trips_left >= 0
     }
 }
 

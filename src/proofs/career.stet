@@ -38,6 +38,37 @@ spec fn follows_events(statuses: Timeline<Status>, policy: Policy, events: [Even
   }
 }
 
+proof fn next_status(
+  status: Status,
+  event: Event,
+  past: [Event],
+  policy: Policy,
+  dependents: Set<Name>,
+) {
+  spec fits = record.fits_whereabouts(event, past, policy, dependents.keys())
+
+  require status.follows(policy, past)
+
+  claim if status.after(event, policy, dependents) fails _ { not fits } by {
+    cases event.change.value
+  }
+
+  claim if status.after(event, policy, dependents) returns next {
+    fits and next.follows(policy, past + [event])
+  } by {
+    cases event.change.value
+  }
+}
+
+proof fn same_names_allow_same_events(one: [Name], other: [Name], events: [Event], policy: Policy) {
+  require every name: Name { one.has(name) == other.has(name) }
+
+  claim every at, event in events {
+    record.can_follow(event, events[..at], policy, one)
+      == record.can_follow(event, events[..at], policy, other)
+  }
+}
+
 proof fn happened_first(events: [Event], day: Day, count: Int) {
   require 0 <= count <= events.size
   require every at, event in events { (at < count) == (event.on.day_number() <= day) }

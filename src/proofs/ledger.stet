@@ -48,7 +48,7 @@ proof fn adds_up_by_day(
   }
 }
 
-proof fn worth_is_bounded(recorded: Record, member: Member, period: Period, above: Baseline) {
+pub proof fn worth_is_bounded(recorded: Record, member: Member, period: Period, above: Baseline) {
   claim worth(recorded, member, period, above) <= 100_000_000 * max(period.until - period.from, 0)
 }
 
@@ -57,4 +57,22 @@ proof fn part_is_at_most_whole(served: [Stretch], count: Int, above: Baseline, c
 
   claim served[..count].sum(stretch => stretch_worth(stretch, above, cut))
     <= served.sum(stretch => stretch_worth(stretch, above, cut))
+}
+
+pub proof fn worth_splits(recorded: Record, member: Member, from: Day, until: Day) {
+  spec between = worth(recorded, member, Period { from, until }, 0)
+
+  require from <= until
+
+  claim worth(recorded, member, Period.before(until), 0)
+    == worth(recorded, member, Period.before(from), 0) + between
+  claim between >= 0
+}
+
+pub proof fn same_places_give_same_worth(one: Record, other: Record, member: Member, until: Day) {
+  require every day: Day {
+    if day < until { identical(one.place(member, day), other.place(member, day)) }
+  }
+
+  claim worth(one, member, Period.before(until), 0) == worth(other, member, Period.before(until), 0)
 }
