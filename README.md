@@ -82,14 +82,21 @@ read the history by [src/record.stet](src/record.stet), which says what each eve
   draft. A policy has its draft's terms, and gives a city on each day its latest grade by then.
 - A refusal of a history names the first dependent who's listed twice, or the first event that makes
   no sense, with its number and date.
-- Each day from the first posting up to the separation has exactly one place: the city of any
-  temporary duty, or else of any evacuation, or else the post. No other day has one.
+- Each day from the first posting up to the separation has exactly one place: the home city during a
+  home trip, or else the city of any temporary duty, or else of any evacuation, or else the post. No
+  other day has one.
 - A dependent's days are just those from their arrival until their departure, an evacuation, a new
-  posting or a separation, and they count at the post.
+  posting or a separation, less any on a home trip, and they count at the post.
 - A statement has each of a person's days in exactly one row, with that day's city, reason, grade and
   weight.
 - Each person's weighted time is the sum of the weights of their own days abroad. Their trips and the
   time toward the next add up to it, with no whole trip held back.
+- A trip is accepted only if the traveller's own earlier days have earned it, on top of those they've
+  taken. Trips taken are those begun by the standing's morning. Taken and left add up to earned, and
+  what's left is never negative.
+- A day on a home trip adds nothing to the traveller's weighted time or hardship credit.
+- Two accepted histories that differ only in one person's home trips give the same rotation date,
+  the same amounts repayable and due, and the same trips and weighted time for everyone else.
 - Each posting begins one tour, which the very next posting or separation ends. A standing shows the
   latest tour, and where the employee is that day.
 - A repayment arises only if the employee both asked for that tour's move and chose to end it. The
@@ -113,8 +120,9 @@ read the history by [src/record.stet](src/record.stet), which says what each eve
 
 The proofs begin with a `Draft` and an `Employee`, and end with a `Standing` or a `Statement`. On
 either side, examples cover reading the JSON files, the printed reports, their JSON and the exit
-codes. They also cover the reason that's given for refusing an event or a policy. Generated staff
-files show that the command names every refused history, and then reports on nobody.
+codes. They also cover the reason that's given for refusing an event or a policy, including how
+far short a traveller is. Generated staff files show that the command names every refused history,
+and then reports on nobody.
 
 A model that lives through a career a day at a time, and shares nothing with the claims, checks whole
 standings and statements on generated histories. Only tests show that a statement's rows are in date

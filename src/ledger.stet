@@ -79,6 +79,18 @@ pub fn weighted_days(
   total
 }
 
+// A day on a home trip adds nothing to the traveller's time, or to their hardship credit.
+pub proof fn a_day_on_a_trip_is_worth_nothing(
+  recorded: Record,
+  traveller: Member,
+  day: Day,
+  above: Baseline,
+) {
+  require record.is_on_trip(recorded.by(day), traveller)
+
+  claim day_worth(recorded, traveller, day, above) == 0
+}
+
 // What `weighted_days` means, a day at a time and in hundredths.
 pub spec fn worth(recorded: Record, member: Member, period: Period, above: Baseline) -> Int {
   range_list(period.from, period.until).sum(day => day_worth(recorded, member, day, above))

@@ -128,6 +128,13 @@ pub spec fn trips_in(past: [Event], member: Member) -> Int {
   past.count(event => event.change.value is :home_trip(who) and who.member() == member)
 }
 
+pub spec fn without_trips_of(traveller: Member, events: [Event]) -> [Event] {
+  events.filter(
+    event => not (event.change.value is :home_trip(who) | :home_trip_end(who)
+      and who.member() == traveller)
+  )
+}
+
 pub spec fn lives_at_post(past: [Event], name: Name) -> Bool {
   has_moved_to_post(past, name) and not is_on_trip(past, :dependent(name))
 }
