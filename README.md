@@ -1,8 +1,8 @@
 # Overseas Posting Standing
 
 A library, with a small command that drives it. From a personnel team's policy and each employee's
-history, it works out the home trips that each family member has earned, when the employee must
-rotate, which grades of post they may request next, and the relocation costs still repayable.
+history, it works out the home trips that each family member has earned and taken, when the employee
+must rotate, which grades of post they may request next, and the relocation costs still repayable.
 [NOTES.md](NOTES.md) has the open questions and the finer rules.
 
 ## The command
@@ -13,16 +13,16 @@ rotate, which grades of post they may request next, and the relocation costs sti
 
 `standing` prints this for each employee, and `days` lists the post and grade behind each day.
 
-    Employee         Mere Tane
-    Standing on      2026-03-01
-    Post             Jakarta, since 2024-09-01
-    Now in           Jakarta, grade C (at post)
-    Must rotate      2027-03-01 (365 days left)
-    May request      B, C, D (hardship credit 205.00)
-    Still repayable  0.00
-    Home trips       3 left (3 earned, 0 taken), and 74.00 weighted days toward the next
-      Sam (at post)  2 left (2 earned, 0 taken), and 483.25 weighted days toward the next
-      Aroha (away)   0 left (0 earned, 0 taken), and 322.50 weighted days toward the next
+    Employee           Mere Tane
+    Standing on        2026-03-01
+    Post               Jakarta, since 2024-09-01
+    Now in             Jakarta, grade C (at post)
+    Must rotate        2027-03-01 (365 days left)
+    May request        B, C, D (hardship credit 194.50)
+    Still repayable    0.00
+    Home trips         2 left (3 earned, 1 taken), and 42.50 weighted days toward the next
+      Sam (home trip)  1 left (2 earned, 1 taken), and 442.75 weighted days toward the next
+      Aroha (away)     0 left (0 earned, 0 taken), and 322.50 weighted days toward the next
 
 With `--json`, either prints a line of JSON for each employee, which has no `rotation` for a
 posting at home. The exit code is 1 if the policy or a history is refused, 2 for a bad option or an
@@ -65,6 +65,8 @@ in date order. An event has a date, `on`, and a `type`.
 | `temporary_duty` | `city` | The employee's days go to that city, until `temporary_duty_end`. The family stays at the post. |
 | `evacuation` | `city` | The employee's days go to that city, until `evacuation_end`. The family leaves the post. What's still repayable for this tour's move is cancelled for good. |
 | `arrival`, `departure` | `name` | A dependent begins or stops living at the post. |
+| `home_trip` | `name` (the employee if left out) | Spends one of that person's trips. Until it ends, the employee's days go to the home city, or the dependent isn't living at the post. |
+| `home_trip_end` | `name` (the employee if left out) | That person is back at the post, or the employee is in the city of an evacuation that's on. |
 | `separation` | `initiator` | The employee leaves the service. |
 
 `initiator` is `employer` for a move that was ordered, and `employee` for one that was asked for.
@@ -72,6 +74,15 @@ in date order. An event has a date, `on`, and a `type`.
 A posting is refused if its city is the employee's post, or was on the day before, so a posting away
 and back on one day can't restart a tour. That's as far as the check goes: a return after a single
 day posted elsewhere is accepted, and begins a new tour with its full limit.
+
+A home trip is refused unless the traveller has a whole trip of their own left on that morning, and
+the reason says how many weighted days they're short. To ask whether a family may fly home, book
+their trips: one that's dated after the standing is checked, and doesn't count as taken yet.
+NOTES.md lists the other reasons for refusing a trip, and the other events that end one.
+
+**Changing the policy or a history can leave an old trip unearned, and so refused.** Every run checks
+every trip again, so a higher `weighted_days_per_trip`, a lower weight or a corrected date can refuse
+one that was taken years ago. The command then reports on nobody until that's mended.
 
 ## What's proved
 

@@ -13,7 +13,11 @@
       { "on": "2025-08-20", "type": "departure", "name": "Aroha" },
       { "on": "2025-09-10", "type": "evacuation", "city": "Singapore" },
       { "on": "2025-11-01", "type": "evacuation_end" },
-      { "on": "2025-12-01", "type": "arrival", "name": "Sam" }
+      { "on": "2025-12-01", "type": "arrival", "name": "Sam" },
+      { "on": "2026-02-02", "type": "home_trip" },
+      { "on": "2026-02-02", "type": "home_trip", "name": "Sam" },
+      { "on": "2026-02-23", "type": "home_trip_end" },
+      { "on": "2026-03-09", "type": "home_trip_end", "name": "Sam" }
     ]
   },
   {

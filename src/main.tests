@@ -18,16 +18,16 @@ fn with_demo(scene: fn()) {
 
 test "the demo's standings" with scenarios {
   stdout = """
-    Employee         Mere Tane
-    Standing on      2026-03-01
-    Post             Jakarta, since 2024-09-01
-    Now in           Jakarta, grade C (at post)
-    Must rotate      2027-03-01 (365 days left)
-    May request      B, C, D (hardship credit 205.00)
-    Still repayable  0.00
-    Home trips       3 left (3 earned, 0 taken), and 74.00 weighted days toward the next
-      Sam (at post)  2 left (2 earned, 0 taken), and 483.25 weighted days toward the next
-      Aroha (away)   0 left (0 earned, 0 taken), and 322.50 weighted days toward the next
+    Employee           Mere Tane
+    Standing on        2026-03-01
+    Post               Jakarta, since 2024-09-01
+    Now in             Jakarta, grade C (at post)
+    Must rotate        2027-03-01 (365 days left)
+    May request        B, C, D (hardship credit 194.50)
+    Still repayable    0.00
+    Home trips         2 left (3 earned, 1 taken), and 42.50 weighted days toward the next
+      Sam (home trip)  1 left (2 earned, 1 taken), and 442.75 weighted days toward the next
+      Aroha (away)     0 left (0 earned, 0 taken), and 322.50 weighted days toward the next
 
     Employee     Tom Reid
     Standing on  2026-03-01
@@ -103,12 +103,12 @@ test "--json prints a line for each employee" with scenarios {
     + `"service":{"status":"serving","post":"Jakarta","since":"2024-09-01",`
     + `"whereabouts":{"city":"Jakarta","grade":"C","reason":"posting"},`
     + `"rotation":{"due":"2027-03-01","days_left":365},"repayable":0.00,`
-    + `"hardship_credit":205.00,"may_request":["B","C","D"]},`
-    + `"leave":{"weighted_days":1694.00,"trips_earned":3,"trips_taken":0,"trips_left":3,`
-    + `"toward_next_trip":74.00},`
-    + `"dependents":[{"name":"Sam","is_at_post":true,"is_on_home_trip":false,`
-    + `"leave":{"weighted_days":1563.25,"trips_earned":2,"trips_taken":0,"trips_left":2,`
-    + `"toward_next_trip":483.25}},`
+    + `"hardship_credit":194.50,"may_request":["B","C","D"]},`
+    + `"leave":{"weighted_days":1662.50,"trips_earned":3,"trips_taken":1,"trips_left":2,`
+    + `"toward_next_trip":42.50},`
+    + `"dependents":[{"name":"Sam","is_at_post":false,"is_on_home_trip":true,`
+    + `"leave":{"weighted_days":1522.75,"trips_earned":2,"trips_taken":1,"trips_left":1,`
+    + `"toward_next_trip":442.75}},`
     + `{"name":"Aroha","is_at_post":false,"is_on_home_trip":false,`
     + `"leave":{"weighted_days":322.50,"trips_earned":0,"trips_taken":0,"trips_left":0,`
     + `"toward_next_trip":322.50}}],`
@@ -742,4 +742,22 @@ test "a booked trip is checked against what's earned and spent by its own day" w
   with_staff([Employee { name: "Ana", dependents: ["Kit"], events }], () => {
     expect run_command(command) == CommandResult { exit_code: 1, stderr }
   })
+}
+
+// Read as having no name, either would spend one of the employee's trips.
+test "a trip with a blank name or a misspelled field is refused" with scenarios {
+  (field, why) = each(
+    (`"name": ""`, `"[0].events[12].name": can't be blank`),
+    (`"names": "Sam"`, `"[0].events[12].names": isn't allowed here. Did you mean name?`),
+  )
+  with_demo(() => {
+    write_file("s", demo_staff.replace(`"home_trip", "name": "Sam"`, `"home_trip", ` + field))
+    expect run_command("standing p s --on 2026-03-01")
+      == CommandResult { exit_code: 1, stderr: "postings: employee 1, Mere Tane: {why}\n" }
+  })
+}
+
+test "a trip whose name is null is the employee's" {
+  written = `{"name":"Ana","events":[{"on":"2026-01-01","type":"home_trip","name":null}]}`
+  expect json.decode_strict<Employee>(written).events == [goes_home("2026-01-01")]
 }
