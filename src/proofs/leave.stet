@@ -62,10 +62,6 @@ proof fn earlier_days_stay(
   }
 
   if until <= event.on.day_number() {
-    prove every day: Day {
-      if day < until { identical(later.by(day), earlier.by(day)) }
-    }
-
     ledger.same_places_give_same_worth(earlier, later, member, until)
   }
 }
@@ -150,9 +146,9 @@ proof fn member_stays_in_credit(
 
   claim record.has_earned(later, member, day, record.trips_in(later.by(day), member))
 
+  // A day before the event doesn't see it, and any other has earned at least as much as its own.
   if day < on {
     earlier_days_stay(earlier, event, later, member, day)
-    prove identical(later.by(day), earlier.by(day))
     prove record.has_earned(earlier, member, day, record.trips_in(earlier.by(day), member))
   } else {
     earlier_days_stay(earlier, event, later, member, on)
@@ -160,6 +156,5 @@ proof fn member_stays_in_credit(
     prove identical(earlier.by(on), earlier.events)
     prove identical(later.by(day), later.events)
     prove record.has_earned(earlier, member, on, record.trips_in(earlier.by(on), member))
-    prove record.has_earned(earlier, member, on, record.trips_in(later.events, member))
   }
 }

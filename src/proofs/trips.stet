@@ -26,15 +26,6 @@ proof fn past_without_trips(recorded: Record, traveller: Member, day: Day) {
   if recorded.events.last() is some(last) {
     spec earlier = Record { ..recorded, events: recorded.events[..recorded.events.size - 1] }
     past_without_trips(earlier, traveller, day)
-    prove identical(
-      recorded.by(day),
-      earlier.by(day) + Record { ..recorded, events: [last] }.by(day),
-    )
-    prove identical(
-      rest.events,
-      record.without_trips_of(traveller, earlier.events)
-        + record.without_trips_of(traveller, [last]),
-    )
   }
 }
 
@@ -53,7 +44,8 @@ proof fn tour_without_trips(past: [Event], traveller: Member, tour_index: Int) {
   if past.last() is some(last) {
     spec earlier = past[..past.size - 1]
     tour_without_trips(earlier, traveller, tour_index)
-    prove identical(past, earlier + [last])
+
+    // The last event falls in the same tour, with the trips or without them.
     evacuation_after(earlier, last, tour_index)
     evacuation_after(record.without_trips_of(traveller, earlier), last, tour_index)
   }
@@ -64,6 +56,7 @@ proof fn trips_leave_the_tours(first: Record, second: Record, traveller: Member,
 
   claim have_same_tours(first.by(day), second.by(day))
 
+  // Each history has the same tours as what's left of both without the trips.
   past_without_trips(first, traveller, day)
   past_without_trips(second, traveller, day)
   tour_without_trips(first.by(day), traveller, 0)
@@ -107,6 +100,7 @@ proof fn same_tours_give_same_terms(
   claim own.has_rotation_and_cost_of(others)
 
   if own is :serving(own_tour) and others is :serving(other_tour) {
+    // Neither owes more than the other.
     same_move_costs_no_more(first, own_tour, on, second, other_tour, on)
     same_move_costs_no_more(second, other_tour, on, first, own_tour, on)
     same_moves_give_same_rotation(first, own_tour, second, other_tour, on)
@@ -170,6 +164,7 @@ proof fn others_day_stays(
   claim identical(first.place(member, day), second.place(member, day))
   claim record.trips_in(first.by(day), member) == record.trips_in(second.by(day), member)
 
+  // Each history treats the member as what's left of both without the trips does.
   past_without_trips(first, traveller, day)
   past_without_trips(second, traveller, day)
   whereabouts_without_trips(first.by(day), traveller, member)
