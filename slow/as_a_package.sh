@@ -3,6 +3,9 @@
 set -eu
 
 library=$(cd "$(dirname "$0")/.." && pwd)
+scratch=$(mktemp -d)
+trap 'rm -rf "$scratch"' EXIT
+cd "$scratch"
 
 stet new payroll tool empty
 cd payroll
