@@ -1,12 +1,20 @@
 # Notes
 
+## Open question
+Should a late extension bring back the cost of a move? A regrading can make a rotation fall due before
+the cost has wound down, which cancels the rest. An extension's date takes the old one's place
+"wherever the rotation date counts", but here that would raise what's repayable from nothing, against
+rule 5. So the cost stays cancelled. An extension that's dated on or before the due day does keep the
+cost winding down, so prompt paperwork can leave someone owing more than late paperwork would.
+
 ## Rules that must always hold
 1. Each day of my service belongs to exactly one post, at the grade that it had on that day.
 2. A move that my employer ordered never makes me repay anything.
 3. My dependents earn home trips only for the days on which they lived at my post.
 4. No time that I served is lost or counted twice when it's turned into home trips.
 5. I never have to repay more than my move cost, and staying longer never raises the amount.
-6. I'm due to rotate on the first day that my tour has reached its limit, and no sooner.
+6. I'm due to rotate on the first day that my tour has reached its limit, or on the furthest date that
+   it's been extended to if that's later, and no sooner.
 7. There's always a grade that I may request, and more hardship credit never takes one away.
 8. My tour's limit never starts again unless I was posted somewhere else for at least a day.
 9. Once I've been evacuated from a post, I never owe anything for the move that began that tour.
@@ -15,6 +23,8 @@
     add up to those I've earned.
 12. No day on a home trip earns the traveller anything.
 13. A home trip never changes the rotation date, what's owed, or anyone else's trips.
+14. Once my tour is extended, I'm not due to rotate from it before the agreed date.
+15. An extension never brings my rotation forward, or changes that of another tour.
 
 ## Other rules
 Days
@@ -44,8 +54,11 @@ Rotation and requests
 - A tour runs in calendar months, through temporary duty, evacuation and home trips. A term that
   would end past the end of a month ends on its last day.
 - A regrading moves the rotation date, even if it's dated after the standing, but never to before
-  the regrading. A rotation that has fallen due stays due.
-- No event extends a tour. Whoever stays on is overdue, and keeps earning at the post.
+  the regrading. A rotation that has fallen due stays due, unless the tour is extended.
+- Whoever stays on past their rotation date is overdue, and keeps earning at the post.
+- An extension counts from the morning of its day, even for someone who's overdue. It's accepted even
+  if it changes nothing. It moves nobody, and ends no temporary duty, evacuation or home trip. On a
+  day with a posting, the order of the events decides which tour it's in.
 - Temporary duty has no limit of its own, even for someone who's posted at home.
 - Requests go by the credit on the day of the standing. A posting doesn't spend credit, and a
   recorded posting is accepted whatever the credit was.
@@ -54,6 +67,9 @@ Relocation costs
 - Neither an ordered move in nor an ordered move out is ever repaid.
 - A cost winds down evenly by calendar day, rounded down to the cent. Weights don't apply. If the
   tour's limit on its first day is shorter than the repayment term, the cost winds down over that.
+  An extension doesn't lengthen that term.
+- The rest is cancelled for good on the first morning that rotation is due. An extension that's dated
+  on or before that day puts this off with the rotation. A later one doesn't bring the cost back.
 - Resigning, or moving at one's own request, makes the rest due. An ordered posting or a dismissal
   cancels it for good. A requested move to the home city is repayable like any other.
 - An evacuation cancels the rest for good, from its day to the end of that tour. Every one counts,
@@ -78,9 +94,12 @@ Refusals
 - A trip after the day of the standing is checked against what's earned and spent by its own day.
 - A dependent's arrival during their trip is refused, as is a `home_trip_end` for someone who isn't
   on a trip, even if another event ended it.
+- An `extension` is refused if the employee is posted at home, even while on duty abroad, or else if
+  its `until` isn't after its own day.
 - If any history is refused, the command names the first fault in each, and reports on nobody.
   Its fields are read before its events are checked. Employees and events are numbered from 1, but
   a field's path, such as `[0].events[2].cost`, counts from 0.
 - A staff file is refused as a whole if it isn't a list in JSON, or has 1 GiB or more.
 - So that every total and date can be written, a weight is 1 to 1,000,000, a term is at most 1,200
-  months, and events come before the year 9900. Weights, credit and money have two decimal places.
+  months, and an event's date and an extension's `until` come before the year 9900. Weights, credit
+  and money have two decimal places.
