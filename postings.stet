@@ -31,6 +31,7 @@ pub type Destination = history.Destination
 pub type Dependent = history.Dependent
 pub type Separation = history.Separation
 pub type Traveller = history.Traveller
+pub type Extension = history.Extension
 pub type Initiator = history.Initiator
 
 // Where an employee stands on a day.

@@ -36,6 +36,7 @@ pub type Problem =
   | same_day_return
   | conflict(Conflict)
   | unearned_trip(short_by: WeightedDays)
+  | expired_extension
 
 Problem is Shown {
   fn text(self) -> Text {
@@ -50,6 +51,7 @@ Problem is Shown {
       :conflict(conflict) => conflict.message
       :unearned_trip(short_by) =>
         "the traveller has no trip left, and is {short_by} weighted days short"
+      :expired_extension => "an extension's until has to be after its own day"
     }
   }
 }
@@ -230,6 +232,10 @@ fn Status.after(take self, event: Event, policy: Policy, dependents: Set<Name>) 
     :separation(_) => return :separated
     :home_trip(who) => assignment.start_trip(who.member(), graded_city(policy, policy.home, day))
     :home_trip_end(who) => assignment.end_trip(who.member())
+    :extension(extension) => {
+      if assignment.post.is_home { fail Conflict.posted_at_home }
+      if extension.until.day_number() <= day { fail Problem.expired_extension }
+    }
   }
 
   :serving(assignment)

@@ -1,6 +1,6 @@
 import ./samples {
-  arrives, career_of, comes_back, day, demo_policy, departs, duty, evacuated, event, goes_home,
-  ordered, resigns,
+  arrives, career_of, comes_back, day, demo_policy, departs, duty, evacuated, event, extended,
+  goes_home, ordered, resigns,
 }
 
 fn Career.city_on(self, member: Member, on: Text) -> Text? {
@@ -172,4 +172,23 @@ test "an unearned trip is named before a later fault, but after any other of its
     _,
     :conflict(:on_duty),
   )
+}
+
+test "an extension needs a tour abroad, and has to run past its own day" {
+  on = "2024-01-01"
+  expired = "event 4, on {on}: an extension's until has to be after its own day"
+  at_home = "event 4, on {on}: the employee is posted at home"
+  (first, until, answer) = each(
+    (duty(on, "Wellington"), "2024-01-02", "accepted"),
+    (duty(on, "Wellington"), "2024-01-01", expired),
+    (duty(on, "Wellington"), "2023-12-31", expired),
+    (ordered(on, "Wellington"), "2024-01-02", at_home),
+    (ordered(on, "Wellington"), "2024-01-01", at_home),
+    (resigns(on), "2024-01-02", "event 4, on {on}: the employee has already left the service"),
+  )
+  expect refusal(after_years_abroad([first, extended(on, until)])) == answer
+}
+
+test "a history can't begin with an extension" {
+  expect career_of([extended("2024-01-01", "2025-01-01")]) fails :bad_event(1, _, :not_yet_posted)
 }

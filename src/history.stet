@@ -25,6 +25,7 @@ pub type Change =
   | separation(Separation)
   | home_trip(Traveller)
   | home_trip_end(Traveller)
+  | extension(Extension)
 
 Change is Json { tag = :member("type") }
 
@@ -35,6 +36,7 @@ pub data Posting { city: Name, initiator: Initiator, cost: Cost = 0 }
 pub data Destination { city: Name }
 pub data Dependent { name: Name }
 pub data Separation { initiator: Initiator }
+pub data Extension { until: StartDate }
 
 // A dependent, or with no name, the employee.
 pub data Traveller { name: Name? = none }

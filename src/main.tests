@@ -2,7 +2,8 @@
 import server/scenarios { CommandResult, run_command, write_file }
 import ./history { Event }
 import ./samples {
-  arrives, comes_back, departs, duty, evacuated, event, goes_home, ordered, requested, resigns,
+  arrives, comes_back, departs, duty, evacuated, event, extended, goes_home, ordered, requested,
+  resigns,
 }
 
 const demo_staff: Str = embed "../demo/staff.json"
@@ -760,4 +761,83 @@ test "a trip with a blank name or a misspelled field is refused" with scenarios 
 test "a trip whose name is null is the employee's" {
   written = `{"name":"Ana","events":[{"on":"2026-01-01","type":"home_trip","name":null}]}`
   expect json.decode_strict<Employee>(written).events == [goes_home("2026-01-01")]
+}
+
+fn with_demo_policy(staff: List<Employee>, scene: fn()) {
+  scenarios.run(
+    main,
+    autostart: false,
+    files: [("p", samples.policy_json), ("s", json.encode(staff))],
+    scene,
+  )
+}
+
+// Without an extension, rotation is due on 2025-07-01.
+fn sent_to_port_moresby(name: Name, later: List<Event>) -> Employee {
+  Employee { name, events: [ordered("2024-01-01", "Port Moresby")] + later }
+}
+
+fn extended_while_away() -> Employee {
+  var away = sent_to_port_moresby("Away", [
+    arrives("2024-01-01", "Sam"),
+    duty("2024-06-01", "Singapore"),
+    extended("2024-06-10", "2025-10-01"),
+    event("2024-07-01", :temporary_duty_end),
+    goes_home("2025-01-01"),
+    extended("2025-01-10", "2026-01-01"),
+    comes_back("2025-02-01"),
+    evacuated("2025-12-01", "Singapore"),
+    extended("2025-12-15", "2026-07-01"),
+  ])
+  away.dependents = ["Sam"]
+  away
+}
+
+test "an extension moves nobody, and splits no row of days" with scenarios {
+  stdout = """
+    Who    From        Through     City          Why             Grade  Days  Weighted
+    Away   2024-01-01  2024-05-31  Port Moresby  at post         D       152    304.00
+    Away   2024-06-01  2024-06-30  Singapore     temporary duty  A        30     30.00
+    Away   2024-07-01  2024-12-31  Port Moresby  at post         D       184    368.00
+    Away   2025-01-01  2025-01-31  Wellington    home trip       A        31      0.00
+    Away   2025-02-01  2025-11-30  Port Moresby  at post         D       303    606.00
+    Away   2025-12-01  2026-02-28  Singapore     evacuated       A        90     90.00
+      Sam  2024-01-01  2025-11-30  Port Moresby  at post         D       700   1400.00
+
+    """
+  with_demo_policy([extended_while_away()], () => {
+    expect run_command("days p s --on 2026-03-01") == CommandResult { stdout }
+  })
+}
+
+test "a posting at home can't be extended, even during duty abroad" with scenarios {
+  events = [
+    ordered("2024-01-01", "Wellington"),
+    duty("2025-01-01", "London"),
+    extended("2025-05-01", "2026-07-01"),
+  ]
+  stderr = "postings: employee 1, At home: event 3, on 2025-05-01: the employee is posted at home\n"
+  with_demo_policy([Employee { name: "At home", events }], () => {
+    expect run_command("standing p s --on 2026-03-01") == CommandResult { exit_code: 1, stderr }
+  })
+}
+
+test "an extension until its own day is refused before that day comes" with scenarios {
+  same_day = sent_to_port_moresby("Same day", [extended("2026-07-01", "2026-07-01")])
+  stderr = "postings: employee 1, Same day: event 2, on 2026-07-01: "
+    + "an extension's until has to be after its own day\n"
+  command = "{each("standing", "days")} p s --on 2026-03-01"
+  with_demo_policy([same_day], () => {
+    expect run_command(command) == CommandResult { exit_code: 1, stderr }
+  })
+}
+
+test "an extension's until is required, and comes before the year 9900" with scenarios {
+  (field, why) = each(("", "is needed"), (`,"until":"9900-01-01"`, "must be before the year 9900"))
+  too_far = sent_to_port_moresby("Too far", [extended("2025-05-01", "2026-07-01")])
+  stderr = "postings: employee 1, Too far: \"[0].events[1].until\": {why}\n"
+  with_demo(() => {
+    write_file("s", "[{json.encode(too_far)}]".replace(`,"until":"2026-07-01"`, field))
+    expect run_command("standing p s --on 2026-03-01") == CommandResult { exit_code: 1, stderr }
+  })
 }

@@ -119,7 +119,7 @@ pub spec fn is_on_trip(past: [Event], member: Member) -> Bool {
     :temporary_duty(_) => was_on_trip and member is not :employee
     :evacuation(_) => was_on_trip and member is :employee
     :posting(_) | :separation(_) => false
-    :arrival(_) | :temporary_duty_end | :evacuation_end => was_on_trip
+    :arrival(_) | :temporary_duty_end | :evacuation_end | :extension(_) => was_on_trip
   }
 }
 
@@ -148,7 +148,7 @@ pub spec fn has_moved_to_post(past: [Event], name: Name) -> Bool {
     :departure(who) => had_moved and who.name != name
     :posting(_) | :evacuation(_) | :separation(_) => false
     :temporary_duty(_) | :temporary_duty_end | :evacuation_end => had_moved
-    :home_trip(_) | :home_trip_end(_) => had_moved
+    :home_trip(_) | :home_trip_end(_) | :extension(_) => had_moved
   }
 }
 
@@ -243,6 +243,7 @@ pub spec fn fits_whereabouts(
       }
     :home_trip_end(who) => is_on_trip(past, who.member())
       and if who.name is some(name) { dependents.has(name) } else { true }
+    :extension(extension) => post != policy.home and day < extension.until.day_number()
   }
 }
 

@@ -3,7 +3,7 @@ import time { Date }
 import ./calendar { Day }
 import ./career { Career }
 import ./history {
-  Change, Cost, Dependent, Destination, Employee, Event, Posting, Separation, Traveller,
+  Change, Cost, Dependent, Destination, Employee, Event, Extension, Posting, Separation, Traveller,
 }
 import ./policy { Name, Policy }
 
@@ -46,6 +46,10 @@ pub fn goes_home(on: Text, name: Name? = none) -> Event {
 
 pub fn comes_back(on: Text, name: Name? = none) -> Event {
   event(on, :home_trip_end(Traveller { name }))
+}
+
+pub fn extended(on: Text, until: Text) -> Event {
+  event(on, :extension(Extension { until: date(until) }))
 }
 
 pub fn resigns(on: Text) -> Event { event(on, :separation(Separation { initiator: :employee })) }
