@@ -2,7 +2,7 @@
 import format
 import json { Json }
 import ./assignment { Member }
-import ./calendar { StartDate }
+import ./calendar { Day, StartDate }
 import ./policy { Name }
 
 pub type Money = Decimal(2)
@@ -57,6 +57,9 @@ pub fn Event.new(on: StartDate, take change: Change) -> Event {
 internal fn Event.is_trip_by(self, member: Member) -> Bool {
   @change.value is :home_trip(who) and who.member() == member
 }
+
+// An extension, with the day from which it counts.
+pub data Agreement { on: Day, until: Day }
 
 // A posting or a separation. These are the only events that begin or end a tour.
 pub data Move { on: StartDate, initiator: Initiator }

@@ -3,7 +3,7 @@ part proofs/tours
 
 import ./calendar { Day, Months, Period }
 import ./career { Career, past_is_a_prefix, posting_begins_an_assignment }
-import ./history { Cost, Event, Move }
+import ./history { Agreement, Cost, Event, Move }
 import ./policy { City, Policy }
 import ./record
 
@@ -12,13 +12,14 @@ pub data Tour {
   start: Move,
   cost: Cost,
   was_evacuated: Bool = false,
+  extensions: List<Agreement> = [],
   end: Move? = none,
 }
   where post.grades.has_begun(start.on.day_number())
     and (if end is some(move) { start.on.day_number() <= move.on.day_number() } else { true })
 
-// The tours that had begun by `today`, in order. An end or an evacuation after that day is left
-// out.
+// The tours that had begun by `today`, in order. An end, an evacuation or an extension after that
+// day is left out.
 pub fn begun_by(career: Career, today: Day) -> List<Tour> {
   claim are_tours_of(result, career.record().policy, career.record().by(today))
 
@@ -39,6 +40,11 @@ pub fn begun_by(career: Career, today: Day) -> List<Tour> {
       current.was_evacuated = true
     }
 
+    if event.change.value is :extension(extension) and edit found.last() is some(current) {
+      agreed = Agreement { on: event.on.day_number(), until: extension.until.day_number() }
+      current.extensions.push(agreed)
+    }
+
     move = event.move() else continue
     if edit found.last() is some(previous) { previous.end = move }
     if event.change.value is :posting(posting) {
@@ -57,10 +63,20 @@ pub fn Tour.first_limit(self) -> Months? {
   grade.terms.tour_months
 }
 
-// The first day on which the tour has reached its limit. A tour at home has no limit.
+// The day that the post's grades give, or the furthest extension's if that's later.
 pub fn Tour.rotation_day(self) -> Day? {
   claim (result is none) == @post.is_home
   claim if result is some(due) { @falls_due_on(due) }
+
+  var due = try @limit_day()
+  for agreed in @extensions { due = max(due, agreed.until) }
+  due
+}
+
+// The first day on which the tour has reached its limit. A tour at home has no limit.
+fn Tour.limit_day(self) -> Day? {
+  claim (result is none) == @post.is_home
+  claim if result is some(limit) { @reaches_limit_on(limit) }
 
   if @post.is_home { return none }
   spans = @post.grades.spans(Period { from: @start.on.day_number(), until: calendar.last_day })
@@ -80,11 +96,24 @@ pub spec fn Tour.is_at_limit(self, day: Day) -> Bool {
     and limit.day_number() <= day
 }
 
-// Whether `due` is the first day that the tour is at its limit.
-pub spec fn Tour.falls_due_on(self, due: Day) -> Bool {
-  @start.on.day_number() <= due and @is_at_limit(due) and every day: Day {
-    if @start.on.day_number() <= day < due { not @is_at_limit(day) }
+// Whether `limit` is the first day that the tour is at its limit.
+spec fn Tour.reaches_limit_on(self, limit: Day) -> Bool {
+  @start.on.day_number() <= limit and @is_at_limit(limit) and every day: Day {
+    if @start.on.day_number() <= day < limit { not @is_at_limit(day) }
   }
+}
+
+spec fn Tour.has_reached_limit_by(self, day: Day) -> Bool {
+  any limit: Day {
+    @start.on.day_number() <= limit <= day and @is_at_limit(limit)
+  }
+}
+
+// Whether `due` is the first day by which the tour has reached its limit and every agreed date.
+pub spec fn Tour.falls_due_on(self, due: Day) -> Bool {
+  @has_reached_limit_by(due)
+    and (every agreed in @extensions { agreed.until <= due })
+    and (@reaches_limit_on(due) or any agreed in @extensions { agreed.until == due })
 }
 
 // Each posting in `past` has one tour, which the very next move ends.

@@ -1,6 +1,8 @@
 import time { Date }
 import ./history { Employee }
-import ./samples { career_of, day, duty, evacuated, ordered, policy_with, requested, resigns }
+import ./samples {
+  career_of, day, duty, evacuated, extended, ordered, policy_with, requested, resigns,
+}
 
 fn first_rotation(career: Career) -> Text? {
   "{Date.from_day_number(try begun_by(career, calendar.last_day)[0].rotation_day())}"
@@ -49,4 +51,13 @@ test "the latest and longest tour ends on the calendar's last day" {
 
 test "nobody has to rotate out of the home city" {
   expect first_rotation(career_of([ordered("2024-01-01", "Wellington")])) is none
+}
+
+// The limit becomes 48 months, which ends on 2027-01-01.
+test "an easier grade and an extension give the later of their dates" {
+  (until, due) =
+    each(("2026-12-31", "2027-01-01"), ("2027-01-02", "2027-01-02"), ("9899-12-31", "9899-12-31"))
+  policy = policy_with(`"2025-07-01": "C"`, `"2025-07-01": "A"`)
+  events = [ordered("2023-01-01", "Jakarta"), extended("2024-01-01", until)]
+  expect first_rotation(Career(policy, Employee { name: "Ana", events })) == due
 }
