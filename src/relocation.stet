@@ -20,7 +20,9 @@ pub fn repayable(tour: Tour, day: Day, repayment_months: Months) -> Money {
   claim if tour.rotation_day() is some(due) and due <= day { result == 0 }
 
   if tour.start.initiator is :employer or tour.was_evacuated { return 0 }
-  if tour.rotation_day() is some(due) and due <= day { return 0 }
+
+  // Going by `rotation_day` would let a late extension bring back a cost that was cancelled.
+  if tour.first_due_day() is some(due) and due <= day { return 0 }
 
   months = min(repayment_months, tour.first_limit() else repayment_months)
   end = calendar.term_end(tour.start.on, months)

@@ -1,5 +1,7 @@
 import ./history { Event }
-import ./samples { career_of, date, day, duty, evacuated, let_go, ordered, requested, resigns }
+import ./samples {
+  career_of, date, day, duty, evacuated, extended, let_go, ordered, requested, resigns,
+}
 
 fn tours_of(take events: List<Event>) -> List<Tour> {
   tours.begun_by(career_of(events), calendar.last_day)
@@ -60,4 +62,37 @@ test "an evacuation cancels the cost at home too, and during temporary duty" {
     evacuated("2025-03-01", each("Jakarta", "Singapore")),
     resigns("2026-01-01"),
   ]) == []
+}
+
+// A regrading makes rotation due on 2025-07-01. Over 36 months, the cost falls by 1 a day until
+// 2025-10-01.
+fn regraded_tour(later: List<Event>) -> Tour {
+  tours_of([requested("2022-10-01", "Jakarta", 1096)] + later)[0]
+}
+
+test "an extension that comes by the due day keeps the cost winding down until the new date" {
+  tour = regraded_tour([extended(each("2025-06-01", "2025-07-01"), "2025-09-01")])
+  expect repayable(tour, day("2025-07-01"), 36) == 92
+  expect repayable(tour, day("2025-08-31"), 36) == 31
+  expect repayable(tour, day("2025-09-01"), 36) == 0
+}
+
+test "a late extension doesn't bring back a cost that the rotation cancelled" {
+  tour = regraded_tour([extended("2025-07-02", "2025-09-01"), resigns("2025-08-01")])
+  expect tour.rotation_day() == day("2025-09-01")
+  expect repayable(tour, day("2025-07-02"), 36) == 0
+  expect repayment(tour, 36) is none
+}
+
+test "a second extension keeps the cost only if it comes by the first one's date" {
+  (on, owed) = each(("2025-08-01", 30), ("2025-08-02", 0))
+  tour = regraded_tour([extended("2025-06-01", "2025-08-01"), extended(on, "2026-01-01")])
+  expect repayable(tour, day("2025-09-01"), 36).units == owed * 100
+}
+
+test "an extension doesn't lengthen the term that a cost winds down over" {
+  events = [requested("2025-01-01", "Port Moresby", 546), extended("2025-01-01", "2028-01-01")]
+  tour = tours_of(events)[0]
+  expect repayable(tour, day("2026-06-30"), 24) == 1
+  expect repayable(tour, day("2026-07-01"), 24) == 0
 }

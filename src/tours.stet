@@ -73,6 +73,16 @@ pub fn Tour.rotation_day(self) -> Day? {
   due
 }
 
+// The first morning on which rotation was due. An extension that's dated later doesn't undo that.
+pub fn Tour.first_due_day(self) -> Day? {
+  var due = try @limit_day()
+  for agreed in @extensions {
+    if agreed.on <= due { due = max(due, agreed.until) }
+  }
+
+  due
+}
+
 // The first day on which the tour has reached its limit. A tour at home has no limit.
 fn Tour.limit_day(self) -> Day? {
   claim (result is none) == @post.is_home
