@@ -4,7 +4,8 @@ import time { Date }
 import ./assignment { Reason }
 import ./career { Refusal }
 import ./history {
-  Change, Dependent, Destination, Employee, Event, Initiator, Money, Posting, Separation, Traveller,
+  Change, Dependent, Destination, Employee, Event, Extension, Initiator, Money, Posting, Separation,
+  Traveller,
 }
 import ./leave { Leave }
 import ./policy { Draft, GradeTerms, Policy, WeightedDays }
@@ -48,6 +49,7 @@ type Action =
   | separate(Initiator)
   | go_home(Child?)
   | come_back(Child?)
+  | extend(days_ahead: i8)
 
 type Clerk {
   regradings: List<Regrading>,
@@ -56,6 +58,7 @@ type Clerk {
   post: Town,
   yesterdays_post: Town? = none,
   bond_cents: Int = 0,
+  agreed_dates: List<Date> = [],
   duty: Town? = none,
   haven: Town? = none,
   has_left: Bool = false,
@@ -144,6 +147,9 @@ fn Clerk.live_one_day(edit self) {
     for child in @family { @child_time[Int(child)] += @level(@post, @today).weight }
   }
 
+  // Nothing was repayable today, and staying longer never raises the amount.
+  if @rotation() is some(rotation) and rotation.days_left <= 0 { @bond_cents = 0 }
+
   @yesterdays_post = @post
   @today = days_after(@today, 1)
 }
@@ -152,6 +158,7 @@ fn Clerk.rotation(self) -> Rotation? {
   if @post == :home { return none }
   var due = @since
   while due < months_after(@since, @level(@post, due).months) { due = days_after(due, 1) }
+  while @agreed_dates.any(until => due < until) { due = days_after(due, 1) }
   Rotation { due, days_left: time.days_between(@today, due) }
 }
 
@@ -174,6 +181,7 @@ fn Clerk.close_tour(edit self, initiator: Initiator) {
   @is_on_trip = false
   @duty = none
   @haven = none
+  @agreed_dates = []
 }
 
 fn Clerk.accepts(self, action: Action) -> Bool {
@@ -192,6 +200,7 @@ fn Clerk.accepts(self, action: Action) -> Bool {
     :go_home(some(child)) => @family.has(child)
     :come_back(none) => @is_on_trip
     :come_back(some(child)) => @children_on_trips.has(child)
+    :extend(days_ahead) => @post != :home and days_ahead > 0
   }
 }
 
@@ -249,6 +258,7 @@ fn Clerk.apply(edit self, action: Action) {
       @children_on_trips.retain(other => other != child)
       @family.push(child)
     }
+    :extend(days_ahead) => @agreed_dates.push(days_after(@today, days_ahead))
   }
 }
 
@@ -335,7 +345,7 @@ fn policy_for(regradings: [Regrading]) -> Policy {
   Policy(draft)
 }
 
-fn Action.change(self) -> Change {
+fn Action.change(self, on: Date) -> Change {
   match self {
     :post(town, initiator, cents) =>
       :posting(Posting { city: town.name, initiator, cost: Money.units(cents) })
@@ -348,6 +358,7 @@ fn Action.change(self) -> Change {
     :separate(initiator) => :separation(Separation { initiator })
     :go_home(who) => :home_trip(traveller(who))
     :come_back(who) => :home_trip_end(traveller(who))
+    :extend(days_ahead) => :extension(Extension { until: days_after(on, days_ahead) })
   }
 }
 
@@ -377,10 +388,12 @@ fn compare(first_post: Town, steps: [Step], regradings: [Regrading]) {
     bond_cents: 50_000,
   }
 
-  var events: List<Event> = [Event(opening, Action.post(first_post, :employee, 50_000).change())]
+  var events: List<Event> = [
+    Event(opening, Action.post(first_post, :employee, 50_000).change(opening)),
+  ]
   var expected = List<(Standing, Statement)>()
   for step in steps {
-    event = Event(clerk.today, step.action.change())
+    event = Event(clerk.today, step.action.change(clerk.today))
     shortfall = WeightedDays.units(clerk.shortfall(step.action))
     if clerk.accepts(step.action) and shortfall > 0 {
       refusal = refusal_of(policy, ana(events + [event]))
@@ -482,4 +495,22 @@ test "they agree on a family that keeps going home" (
   }
 
   compare(:dili, steps, regradings)
+}
+
+// The regrading makes rotation due on day 35, while the cost winds down until day 91. So each event
+// can come before a due day, on it or after it.
+test "they agree on every run of three events around an extension" {
+  set_time_limit(120s)
+  actions: List<Action> = [
+    :extend(0),
+    :extend(1),
+    :extend(9),
+    :post(:dili, :employee, 999),
+    :post(:home, :employee, 999),
+    :separate(:employee),
+  ]
+  staying = Step { action: :arrive(:ben), then_wait: each(34..=36) }
+  then_wait = each(0..=2)
+  steps = [each(actions), each(actions), each(actions)].map(action => Step { action, then_wait })
+  compare(:lima, [staying] + steps, [Regrading { day: 35, town: :lima, level: :hard }])
 }
