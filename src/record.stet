@@ -2,7 +2,7 @@
 // claims: none of it runs, and it shares no rule with the code that folds the events.
 import ./assignment { Member, Place, Reason }
 import ./calendar { Day, Period }
-import ./history { Employee, Event }
+import ./history { Agreement, Employee, Event }
 import ./ledger
 import ./policy { Name, Policy }
 
@@ -28,6 +28,24 @@ pub spec fn moves_in(events: [Event]) -> [Event] {
 pub spec fn has_evacuation_in(past: [Event], tour_index: Int) -> Bool {
   any at, event in past {
     event.change.value is :evacuation(_) and moves_in(past[..at]).size == tour_index + 1
+  }
+}
+
+// The extensions that are listed between a tour's posting and the next move.
+pub spec fn extensions_in(past: [Event], tour_index: Int) -> [Agreement] {
+  last = past.last() else return []
+  earlier = past[..past.size - 1]
+  if last.change.value is :extension(extension) and moves_in(earlier).size == tour_index + 1 {
+    agreed = Agreement { on: last.on.day_number(), until: extension.until.day_number() }
+    extensions_in(earlier, tour_index) + [agreed]
+  } else {
+    extensions_in(earlier, tour_index)
+  }
+}
+
+pub spec fn have_same_extensions(one: [Event], other: [Event]) -> Bool {
+  every tour_index in 0..moves_in(one).size {
+    identical(extensions_in(one, tour_index), extensions_in(other, tour_index))
   }
 }
 

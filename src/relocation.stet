@@ -80,12 +80,10 @@ pub spec fn was_chosen(due: Repayment, tour: Tour) -> Bool {
 
 // What leaving on `day` costs. A requested move's cost falls evenly to nothing over the repayment
 // term, or over the tour's first limit if that's shorter. An evacuation ends the duty, and so does
-// a rotation that's due.
+// a rotation that has ever been due.
 pub spec fn cents_owed(tour: Tour, day: Day, repayment_months: Months) -> Int {
   start = tour.start.on.day_number()
-  is_released = tour.start.initiator is :employer
-    or tour.was_evacuated
-    or (tour.rotation_day() is some(due) and due <= day)
+  is_released = tour.start.initiator is :employer or tour.was_evacuated or tour.was_ever_due_by(day)
   months = if not tour.post.is_home and tour.post.grades.on(start) is some(grade) {
     min(repayment_months, grade.terms.tour_months)
   } else {

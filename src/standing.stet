@@ -1,12 +1,12 @@
 // Where an employee stands on a given day.
-part proofs/standing, proofs/trips
+part proofs/extensions, proofs/standing, proofs/trips
 
 import json { Json }
 import time { Date }
 import ./assignment { Member, Reason }
 import ./calendar { Day, DayCount, Months, Period }
 import ./career { Career, Refusal, past_is_a_prefix }
-import ./history { Employee, Event, Money, Move }
+import ./history { Agreement, Employee, Event, Money, Move }
 import ./leave { Leave }
 import ./ledger
 import ./policy { Credit, Name, Policy }
@@ -89,7 +89,8 @@ pub fn Standing.new(policy: Policy, employee: Employee, on: Date) -> Standing fa
   }
 }
 
-// Someone whose post is the same as on the day before is on the same tour, with the same limit.
+// Someone whose post is the same as on the day before is on the same tour, and only an extension on
+// that day changes their rotation date.
 pub proof fn staying_never_restarts_a_tour(
   policy: Policy,
   employee: Employee,
@@ -101,11 +102,15 @@ pub proof fn staying_never_restarts_a_tour(
   claim if Standing(policy, employee, on).service is :serving(earlier)
       and Standing(policy, employee, next).service is :serving(later)
       and later.post == earlier.post {
-    later.since == earlier.since and later.rotation?.due == earlier.rotation?.due
+    later.since == earlier.since
+      and (later.rotation?.due == earlier.rotation?.due
+        or has_extension_on(employee.events, next.day_number()))
   }
 
   if Standing(policy, employee, on).service is :serving(earlier)
       and Standing(policy, employee, next).service is :serving(later) {
+    spec tour_index = Record(policy, employee).moves_by(on.day_number()).size - 1
+    extensions_stay(Career(policy, employee), on.day_number(), next.day_number(), tour_index)
     same_post_means_same_terms(policy, employee, earlier, on, later, next)
   }
 }
@@ -124,18 +129,15 @@ pub proof fn only_a_move_raises_the_cost(policy: Policy, employee: Employee, on:
 
   if Standing(policy, employee, on).service is :serving(earlier)
       and Standing(policy, employee, then).service is :serving(later) {
-    evacuations_stay(
-      Career(policy, employee),
-      on.day_number(),
-      then.day_number(),
-      recorded.moves_by(on.day_number()).size - 1,
-    )
+    spec tour_index = recorded.moves_by(on.day_number()).size - 1
+    evacuations_stay(Career(policy, employee), on.day_number(), then.day_number(), tour_index)
+    extensions_stay(Career(policy, employee), on.day_number(), then.day_number(), tour_index)
     same_move_costs_no_more(recorded, earlier, on, recorded, later, then)
   }
 }
 
-// Of two people with the same moves, one owes less for a move only if they were evacuated during
-// the tour that it began.
+// Of two people with the same moves and extensions, one owes less for a move only if they were
+// evacuated during the tour that it began.
 pub proof fn an_evacuation_touches_only_its_tour(
   policy: Policy,
   one: Employee,
@@ -145,6 +147,7 @@ pub proof fn an_evacuation_touches_only_its_tour(
   spec past = Record(policy, one).by(on.day_number())
 
   require identical(Record(policy, other).moves_by(on.day_number()), record.moves_in(past))
+  require record.have_same_extensions(past, Record(policy, other).by(on.day_number()))
 
   claim if Standing(policy, one, on) returns own and Standing(policy, other, on) returns others {
     own.owes_less_only_if_evacuated(others, past)
@@ -258,6 +261,7 @@ spec fn Service.follows(self, recorded: Record, on: Date) -> Bool {
     and any tour: Tour {
       tour.is_begun_by(latest, recorded.policy)
         and tour.was_evacuated == record.has_evacuation_in(recorded.by(today), moves.size - 1)
+        and identical(tour.extensions, record.extensions_in(recorded.by(today), moves.size - 1))
         and current.has_terms_of(tour, recorded.policy, today)
     }
 }
@@ -340,6 +344,12 @@ spec fn Service.owes_only_for_own_move(self, past: [Event]) -> Bool {
     and move.change.value is :posting(posting)
     and 0 <= current.repayable <= if posting.initiator is :employee { posting.cost } else { 0 }
     and (current.repayable == 0 or not record.has_evacuation_in(past, moves.size - 1))
+}
+
+spec fn has_extension_on(events: [Event], day: Day) -> Bool {
+  any event in events {
+    event.on.day_number() == day and event.change.value is :extension(_)
+  }
 }
 
 spec fn Service.has_rotation_and_cost_of(self, other: Service) -> Bool {

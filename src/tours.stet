@@ -7,16 +7,19 @@ import ./history { Agreement, Cost, Event, Move }
 import ./policy { City, Policy }
 import ./record
 
-pub data Tour {
-  post: Frozen<City>,
-  start: Move,
-  cost: Cost,
-  was_evacuated: Bool = false,
-  extensions: List<Agreement> = [],
-  end: Move? = none,
+pub type Tour {
+  pub readonly post: Frozen<City>,
+  pub readonly start: Move,
+  pub readonly cost: Cost,
+  pub readonly was_evacuated: Bool = false,
+  pub readonly extensions: List<Agreement> = [],
+  pub readonly end: Move? = none,
 }
   where post.grades.has_begun(start.on.day_number())
     and (if end is some(move) { start.on.day_number() <= move.on.day_number() } else { true })
+  claim every later in 0..@extensions.size {
+    every earlier in 0..later { @extensions[earlier].on <= @extensions[later].on }
+  }
 
 // The tours that had begun by `today`, in order. An end, an evacuation or an extension after that
 // day is left out.
@@ -32,8 +35,15 @@ pub fn begun_by(career: Career, today: Day) -> List<Tour> {
       any done in 0..at { last.start.on == career.events[done].on }
     }
 
+    invariant if found.last() is some(last) {
+      every agreed in last.extensions {
+        at > 0 and agreed.on <= career.events[at - 1].on.day_number()
+      }
+    }
+
     proof past_is_a_prefix(career, event.on.day_number())
     proof one_more_event(career.events, at)
+    proof no_extension_before_its_tour(career.events[..at], found.size)
     proof posting_begins_an_assignment(career, at)
     if event.on.day_number() > today { break }
     if event.change.value is :evacuation(_) and edit found.last() is some(current) {
@@ -75,8 +85,22 @@ pub fn Tour.rotation_day(self) -> Day? {
 
 // The first morning on which rotation was due. An extension that's dated later doesn't undo that.
 pub fn Tour.first_due_day(self) -> Day? {
+  claim (result is none) == @post.is_home
+  claim if result is some(due) {
+    @was_due_on(due) and every day: Day {
+      if day < due { not @was_due_on(day) }
+    }
+  }
+
   var due = try @limit_day()
-  for agreed in @extensions {
+  for at, agreed in @extensions {
+    invariant @has_reached_limit_by(due)
+    invariant every day: Day {
+      if day < due { not @was_due_on(day) }
+    }
+
+    invariant every done in 0..at { not @extensions[done].on <= due < @extensions[done].until }
+
     if agreed.on <= due { due = max(due, agreed.until) }
   }
 
@@ -121,9 +145,22 @@ spec fn Tour.has_reached_limit_by(self, day: Day) -> Bool {
 
 // Whether `due` is the first day by which the tour has reached its limit and every agreed date.
 pub spec fn Tour.falls_due_on(self, due: Day) -> Bool {
+  opaque
+
   @has_reached_limit_by(due)
     and (every agreed in @extensions { agreed.until <= due })
     and (@reaches_limit_on(due) or any agreed in @extensions { agreed.until == due })
+}
+
+// Whether rotation was due on that morning, going by the extensions that there had been by then.
+pub spec fn Tour.was_due_on(self, day: Day) -> Bool {
+  not @post.is_home
+    and @has_reached_limit_by(day)
+    and every agreed in @extensions { not agreed.on <= day < agreed.until }
+}
+
+pub spec fn Tour.was_ever_due_by(self, day: Day) -> Bool {
+  any due: Day { due <= day and @was_due_on(due) }
 }
 
 // Each posting in `past` has one tour, which the very next move ends.
@@ -133,6 +170,7 @@ pub spec fn are_tours_of(tours: [Tour], policy: Policy, past: [Event]) -> Bool {
   tours.size == moves.size - (if has_left { 1 } else { 0 }) and every at, tour in tours {
     tour.is_begun_by(moves[at], policy)
       and tour.was_evacuated == record.has_evacuation_in(past, at)
+      and identical(tour.extensions, record.extensions_in(past, at))
       and if moves.get(at + 1) is some(next) {
         tour.end is some(end) and next.is_move(end)
       } else {
@@ -146,4 +184,8 @@ pub spec fn Tour.is_begun_by(self, event: Event, policy: Policy) -> Bool {
     and event.change.value is :posting(posting)
     and posting.cost == @cost
     and identical(policy.city(posting.city), some(@post))
+}
+
+pub spec fn Tour.differs_only_in_evacuation(self, other: Tour) -> Bool {
+  identical(other, Tour { ..self, was_evacuated: other.was_evacuated })
 }

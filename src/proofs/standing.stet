@@ -75,13 +75,17 @@ proof fn same_post_means_same_terms(
   next: Date,
 ) {
   spec recorded = Record(policy, employee)
+  spec tour_index = recorded.moves_by(on.day_number()).size - 1
 
   require record.is_valid(policy, employee) and next.day_number() == on.day_number() + 1
   require Service.serving(earlier).follows(recorded, on)
   require Service.serving(later).follows(recorded, next)
 
   claim if later.post == earlier.post {
-    later.since == earlier.since and later.rotation?.due == earlier.rotation?.due
+    later.since == earlier.since
+      and (later.rotation?.due == earlier.rotation?.due
+        or record.extensions_in(recorded.by(next.day_number()), tour_index)
+          != record.extensions_in(recorded.by(on.day_number()), tour_index))
   }
 
   same_post_means_no_move(recorded, employee.dependents, on.day_number(), next.day_number())
@@ -91,6 +95,12 @@ proof fn same_post_means_same_terms(
   last_move_gives_the_post(recorded.by(next.day_number()))
   prove record.post_on(recorded.events, on.day_number()) == earlier.post
   prove record.post_on(recorded.events, next.day_number()) == later.post
+
+  // With the same extensions, neither date comes before the other.
+  if later.post == earlier.post {
+    more_extensions_rotate_no_sooner(recorded, earlier, on, recorded, later, next)
+    more_extensions_rotate_no_sooner(recorded, later, next, recorded, earlier, on)
+  }
 }
 
 proof fn evacuations_stay(career: Career, day: Day, later: Day, tour_index: Int) {
@@ -102,6 +112,22 @@ proof fn evacuations_stay(career: Career, day: Day, later: Day, tour_index: Int)
 
   past_is_a_prefix(career, day)
   past_is_a_prefix(career, later)
+}
+
+proof fn same_tour_costs_no_more(one: Tour, day: Day, other: Tour, later: Day, months: Months) {
+  require identical(one.post, other.post) and one.start == other.start and one.cost == other.cost
+  require one.start.on.day_number() <= day <= later
+    and adds_only_after(one.extensions, other.extensions, day)
+
+  claim if relocation.cents_owed(other, later, months) > relocation.cents_owed(one, day, months) {
+    one.was_evacuated and not other.was_evacuated
+  }
+
+  prove every due: Day {
+    if due <= day and one.was_due_on(due) { other.was_due_on(due) }
+  }
+
+  prove if one.was_ever_due_by(day) { other.was_ever_due_by(later) }
 }
 
 proof fn same_move_costs_no_more(
@@ -116,12 +142,34 @@ proof fn same_move_costs_no_more(
 
   require identical(first.policy, second.policy) and on.day_number() <= then.day_number()
   require identical(second.moves_by(then.day_number()), moves)
+  require adds_only_after(
+    record.extensions_in(first.by(on.day_number()), moves.size - 1),
+    record.extensions_in(second.by(then.day_number()), moves.size - 1),
+    on.day_number(),
+  )
   require Service.serving(earlier).follows(first, on)
   require Service.serving(later).follows(second, then)
 
   claim if later.repayable > earlier.repayable {
     record.has_evacuation_in(first.by(on.day_number()), moves.size - 1)
       and not record.has_evacuation_in(second.by(then.day_number()), moves.size - 1)
+  }
+
+  spec months = first.policy.repayment_months
+  prove every one: Tour {
+    every other: Tour {
+      if identical(one.post, other.post)
+          and one.start == other.start
+          and one.cost == other.cost
+          and one.start.on.day_number() <= on.day_number()
+          and adds_only_after(one.extensions, other.extensions, on.day_number())
+          and relocation.cents_owed(other, then.day_number(), months)
+            > relocation.cents_owed(one, on.day_number(), months) {
+        one.was_evacuated and not other.was_evacuated
+      }
+    }
+  } by {
+    same_tour_costs_no_more(one, on.day_number(), other, then.day_number(), months)
   }
 }
 
@@ -135,6 +183,7 @@ proof fn same_moves_give_same_debts(
 
   require identical(recorded.policy, other.policy) and own.on == others.on
   require identical(other.moves_by(others.on.day_number()), record.moves_in(past))
+  require record.have_same_extensions(past, other.by(others.on.day_number()))
   require own.service.follows(recorded, own.on) and others.service.follows(other, others.on)
   require own.lists_all_that_fell_due(recorded) and others.lists_all_that_fell_due(other)
 
@@ -174,10 +223,10 @@ proof fn same_moves_give_same_tours(
 ) {
   require tours.are_tours_of(begun, policy, past) and tours.are_tours_of(others, policy, other_past)
   require identical(record.moves_in(other_past), record.moves_in(past))
+  require record.have_same_extensions(past, other_past)
 
-  claim others.size == begun.size and every at, tour in begun {
-    identical(others[at], Tour { ..tour, was_evacuated: others[at].was_evacuated })
-  }
+  claim others.size == begun.size
+    and every at, tour in begun { tour.differs_only_in_evacuation(others[at]) }
 }
 
 proof fn bills_come_from_tours(bills: [Repayment], begun: [Tour], months: Months) {

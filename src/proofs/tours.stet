@@ -24,3 +24,13 @@ proof fn one_more_event(events: [Event], at: Int) {
 
   claim not record.has_evacuation_in(events[..at], earlier.size)
 }
+
+proof fn no_extension_before_its_tour(past: [Event], tour_index: Int) {
+  claim if tour_index >= record.moves_in(past).size {
+    record.extensions_in(past, tour_index).is_empty()
+  }
+
+  if past.size > 0 {
+    no_extension_before_its_tour(past[..past.size - 1], tour_index)
+  }
+}

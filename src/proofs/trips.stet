@@ -3,6 +3,7 @@ part of standing
 
 spec fn have_same_tours(one: [Event], other: [Event]) -> Bool {
   identical(record.moves_in(one), record.moves_in(other))
+    and record.have_same_extensions(one, other)
     and every tour_index in 0..record.moves_in(one).size {
       record.has_evacuation_in(one, tour_index) == record.has_evacuation_in(other, tour_index)
     }
@@ -40,6 +41,7 @@ proof fn tour_without_trips(past: [Event], traveller: Member, tour_index: Int) {
 
   claim identical(record.moves_in(past), record.moves_in(rest))
   claim record.has_evacuation_in(past, tour_index) == record.has_evacuation_in(rest, tour_index)
+  claim identical(record.extensions_in(past, tour_index), record.extensions_in(rest, tour_index))
 
   if past.last() is some(last) {
     spec earlier = past[..past.size - 1]
@@ -63,14 +65,18 @@ proof fn trips_leave_the_tours(first: Record, second: Record, traveller: Member,
   tour_without_trips(second.by(day), traveller, 0)
   prove every tour_index in 0..first.moves_by(day).size {
     record.has_evacuation_in(first.by(day), tour_index)
-      == record.has_evacuation_in(second.by(day), tour_index)
+        == record.has_evacuation_in(second.by(day), tour_index)
+      and identical(
+        record.extensions_in(first.by(day), tour_index),
+        record.extensions_in(second.by(day), tour_index),
+      )
   } by {
     tour_without_trips(first.by(day), traveller, tour_index)
     tour_without_trips(second.by(day), traveller, tour_index)
   }
 }
 
-proof fn same_moves_give_same_rotation(
+proof fn same_tours_give_same_rotation(
   first: Record,
   own: CurrentTour,
   second: Record,
@@ -78,11 +84,14 @@ proof fn same_moves_give_same_rotation(
   on: Date,
 ) {
   require identical(first.policy, second.policy)
-  require identical(first.moves_by(on.day_number()), second.moves_by(on.day_number()))
+  require have_same_tours(first.by(on.day_number()), second.by(on.day_number()))
   require Service.serving(own).follows(first, on) and Service.serving(others).follows(second, on)
 
   claim own.rotation == others.rotation
 
+  // Neither date comes before the other.
+  more_extensions_rotate_no_sooner(first, own, on, second, others, on)
+  more_extensions_rotate_no_sooner(second, others, on, first, own, on)
   prove own.rotation?.due == others.rotation?.due
 }
 
@@ -103,7 +112,7 @@ proof fn same_tours_give_same_terms(
     // Neither owes more than the other.
     same_move_costs_no_more(first, own_tour, on, second, other_tour, on)
     same_move_costs_no_more(second, other_tour, on, first, own_tour, on)
-    same_moves_give_same_rotation(first, own_tour, second, other_tour, on)
+    same_tours_give_same_rotation(first, own_tour, second, other_tour, on)
   }
 }
 
