@@ -103,3 +103,123 @@ proof fn more_extensions_rotate_no_sooner(
     }
   }
 }
+
+proof fn same_moves_rotate_in_order(
+  first: Record,
+  own: Service,
+  second: Record,
+  others: Service,
+  on: Date,
+) {
+  spec past = first.by(on.day_number())
+  spec other_past = second.by(on.day_number())
+
+  require identical(first.policy, second.policy)
+  require identical(record.moves_in(past), record.moves_in(other_past))
+  require own.follows(first, on) and others.follows(second, on)
+
+  claim if are_among(latest_extensions(past), latest_extensions(other_past)) {
+    own.rotates_no_later_than(others)
+  }
+
+  if own is :serving(own_tour) and others is :serving(other_tour) {
+    more_extensions_rotate_no_sooner(first, own_tour, on, second, other_tour, on)
+  }
+}
+
+proof fn one_more_extension(before: [Event], event: Event, after: [Event], tour_index: Int) {
+  spec fewer = record.extensions_in(before + after, tour_index)
+  spec more = record.extensions_in(before + [event] + after, tour_index)
+
+  require event.change.value is :extension(_)
+
+  decreases after.size
+
+  claim identical(record.moves_in(before + after), record.moves_in(before + [event] + after))
+  claim are_among(fewer, more)
+  claim identical(fewer, more) or record.moves_in(before).size == tour_index + 1
+
+  if after.last() is some(last) {
+    spec rest = after[..after.size - 1]
+    one_more_extension(before, event, rest, tour_index)
+    prove identical(before + after, before + rest + [last])
+    prove identical(before + [event] + after, before + [event] + rest + [last])
+  }
+}
+
+proof fn past_with_extension(plain: Record, extended: Record, at: Int, day: Day) {
+  spec events = extended.events
+  spec fewer = latest_extensions(plain.by(day))
+  spec more = latest_extensions(extended.by(day))
+
+  require 0 <= at < events.size and events[at].change.value is :extension(_)
+  require identical(plain.events, events[..at] + events[at + 1..])
+
+  claim identical(plain.moves_by(day), extended.moves_by(day))
+  claim are_among(fewer, more)
+  claim identical(fewer, more) or is_in_current_tour(events, at, day)
+
+  spec before = Record { ..extended, events: events[..at] }.by(day)
+  spec after = Record { ..extended, events: events[at + 1..] }.by(day)
+  prove identical(events, events[..at] + [events[at]] + events[at + 1..])
+  prove identical(plain.by(day), before + after)
+  if events[at].on.day_number() <= day {
+    prove identical(extended.by(day), before + [events[at]] + after)
+    one_more_extension(before, events[at], after, plain.moves_by(day).size - 1)
+    prove is_in_current_tour(events, at, day) or record.moves_in(after).size > 0
+  } else {
+    prove identical(extended.by(day), before + after)
+  }
+}
+
+proof fn extension_lasts(past: [Event], at: Int) {
+  require 0 <= at < past.size
+  require every later in at..past.size {
+    past[later].change.value is not :posting(_) | :separation(_)
+  }
+
+  claim record.post_after(past) == record.post_after(past[..at])
+  claim if past[at].change.value is :extension(extension) {
+    latest_extensions(past)
+      .has(Agreement { on: past[at].on.day_number(), until: extension.until.day_number() })
+  }
+
+  if at < past.size - 1 { extension_lasts(past[..past.size - 1], at) }
+}
+
+proof fn post_comes_from_last_move(past: [Event]) {
+  claim if record.post_after(past) is some(post) {
+    record.moves_in(past).last() is some(move)
+      and move.change.value is :posting(posting)
+      and posting.city == post
+  }
+
+  if past.size > 0 { post_comes_from_last_move(past[..past.size - 1]) }
+}
+
+proof fn current_tour_keeps_date(
+  career: Career,
+  dependents: [Name],
+  at: Int,
+  found: Service,
+  on: Date,
+) {
+  spec recorded = career.record()
+  spec events = recorded.events
+
+  require is_in_current_tour(events, at, on.day_number())
+  require record.can_follow(events[at], events[..at], recorded.policy, dependents)
+  require found.follows(recorded, on)
+
+  claim if events[at].change.value is :extension(extension) {
+    found.rotation_day() is some(due) and extension.until.day_number() <= due
+  }
+
+  if events[at].change.value is :extension(_) {
+    spec past = recorded.by(on.day_number())
+    past_is_a_prefix(career, on.day_number())
+    extension_lasts(past, at)
+    prove record.post_after(past) is some(post) and post != recorded.policy.home
+    post_comes_from_last_move(past)
+  }
+}
