@@ -67,6 +67,7 @@ in date order. An event has a date, `on`, and a `type`.
 | `arrival`, `departure` | `name` | A dependent begins or stops living at the post. |
 | `home_trip` | `name` (the employee if left out) | Spends one of that person's trips. Until it ends, the employee's days go to the home city, or the dependent isn't living at the post. |
 | `home_trip_end` | `name` (the employee if left out) | That person is back at the post, or the employee is in the city of an evacuation that's on. |
+| `extension` | `until` | From its day, this tour's rotation date is `until`, unless the post's grades or another extension give a later one. It moves nobody. |
 | `separation` | `initiator` | The employee leaves the service. |
 
 `initiator` is `employer` for a move that was ordered, and `employee` for one that was asked for.
@@ -74,6 +75,10 @@ in date order. An event has a date, `on`, and a `type`.
 A posting is refused if its city is the employee's post, or was on the day before, so a posting away
 and back on one day can't restart a tour. That's as far as the check goes: a return after a single
 day posted elsewhere is accepted, and begins a new tour with its full limit.
+
+An extension is refused if the employee is posted at home, or if `until` isn't after the event's own
+day. Someone who's overdue may be extended, but that never brings back a cost that was cancelled when
+their rotation fell due.
 
 A home trip is refused unless the traveller has a whole trip of their own left on that morning, and
 the reason says how many weighted days they're short. To ask whether a family may fly home, book
@@ -113,14 +118,18 @@ read the history by [src/record.stet](src/record.stet), which says what each eve
 - A repayment arises only if the employee both asked for that tour's move and chose to end it. The
   cost of an ordered move is never repayable.
 - Once a tour has had an evacuation, nothing is repayable for its move, and nothing falls due when it
-  ends. Of two people with the same moves, one owes less for a move only if they were evacuated
-  during the tour that it began.
+  ends. Of two people with the same moves and extensions, one owes less for a move only if they were
+  evacuated during the tour that it began.
 - What's repayable is exactly what NOTES.md says, to the cent, and all that has fallen due is listed
-  once. It's never more than the move cost, never rises during a tour, and is nothing once rotation
-  is due.
-- Rotation is due on the first day that a tour abroad has reached the limit of its post's grade, and
-  the days left are counted to it.
-- Someone whose post is the same as on the day before has the same tour, with the same rotation date.
+  once. It's never more than the move cost, never rises during a tour, even with an extension, and
+  is nothing once rotation is due.
+- Rotation is due on the first day that a tour abroad has reached the limit of its post's grade, or
+  on the furthest `until` of its extensions so far if that's later. The days left are counted to it.
+- From an extension's day to the end of its tour, there's a rotation date, and it isn't before `until`.
+- Of two accepted histories that differ only in one extension, the one with it never has the earlier
+  rotation date. They have the same date before its day, and in every other tour.
+- Someone whose post is the same as on the day before has the same tour. They have the same rotation
+  date too, unless an extension is dated that day.
 - Hardship credit is the part of the weight above 1, for each day abroad in the last `credit_months`.
   The grades that may be requested are those that it reaches. There's always one, and more credit
   never closes one.
