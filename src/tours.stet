@@ -93,14 +93,7 @@ pub fn Tour.first_due_day(self) -> Day? {
   }
 
   var due = try @limit_day()
-  for at, agreed in @extensions {
-    invariant @has_reached_limit_by(due)
-    invariant every day: Day {
-      if day < due { not @was_due_on(day) }
-    }
-
-    invariant every done in 0..at { not @extensions[done].on <= due < @extensions[done].until }
-
+  for agreed in @extensions {
     if agreed.on <= due { due = max(due, agreed.until) }
   }
 

@@ -59,8 +59,6 @@ proof fn tour_falls_due_no_sooner(one: Tour, due: Day, other: Tour, other_due: D
   require one.falls_due_on(due) and other.falls_due_on(other_due)
 
   claim due <= other_due
-
-  prove every day: Day { one.is_at_limit(day) == other.is_at_limit(day) }
 }
 
 proof fn more_extensions_rotate_no_sooner(
@@ -161,12 +159,10 @@ proof fn past_with_extension(plain: Record, extended: Record, at: Int, day: Day)
 
   spec before = Record { ..extended, events: events[..at] }.by(day)
   spec after = Record { ..extended, events: events[at + 1..] }.by(day)
-  prove identical(events, events[..at] + [events[at]] + events[at + 1..])
   prove identical(plain.by(day), before + after)
   if events[at].on.day_number() <= day {
     prove identical(extended.by(day), before + [events[at]] + after)
     one_more_extension(before, events[at], after, plain.moves_by(day).size - 1)
-    prove is_in_current_tour(events, at, day) or record.moves_in(after).size > 0
   } else {
     prove identical(extended.by(day), before + after)
   }

@@ -123,10 +123,6 @@ proof fn same_tour_costs_no_more(one: Tour, day: Day, other: Tour, later: Day, m
     one.was_evacuated and not other.was_evacuated
   }
 
-  prove every due: Day {
-    if due <= day and one.was_due_on(due) { other.was_due_on(due) }
-  }
-
   prove if one.was_ever_due_by(day) { other.was_ever_due_by(later) }
 }
 

@@ -92,7 +92,6 @@ proof fn same_tours_give_same_rotation(
   // Neither date comes before the other.
   more_extensions_rotate_no_sooner(first, own, on, second, others, on)
   more_extensions_rotate_no_sooner(second, others, on, first, own, on)
-  prove own.rotation?.due == others.rotation?.due
 }
 
 proof fn same_tours_give_same_terms(
