@@ -125,7 +125,8 @@ read the history by [src/record.stet](src/record.stet), which says what each eve
   is nothing once rotation is due.
 - Rotation is due on the first day that a tour abroad has reached the limit of its post's grade, or
   on the furthest `until` of its extensions so far if that's later. The days left are counted to it.
-- From an extension's day to the end of its tour, there's a rotation date, and it isn't before `until`.
+- From an extension's day to the end of its tour, there's a rotation date, and it isn't before
+  `until`.
 - Of two accepted histories that differ only in one extension, the one with it never has the earlier
   rotation date. They have the same date before its day, and in every other tour.
 - Someone whose post is the same as on the day before has the same tour. They have the same rotation
