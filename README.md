@@ -94,48 +94,65 @@ one that was taken years ago. The command then reports on nobody until that's me
 These hold of what `Standing` and `Statement` return, for every policy, history and date. The claims
 read the history by [src/record.stet](src/record.stet), which says what each event means.
 
-- A history is accepted exactly when it makes sense by the rules in NOTES.md, and so is a policy's
-  draft. A policy has its draft's terms, and gives a city on each day its latest grade by then.
-- A refusal of a history names the first dependent who's listed twice, or the first event that makes
-  no sense, with its number and date.
-- Each day from the first posting up to the separation has exactly one place: the home city during a
-  home trip, or else the city of any temporary duty, or else of any evacuation, or else the post. No
-  other day has one.
+A rule that compares two days or two histories takes the same policy for both. **Changing the policy
+or correcting a history can change past answers, even an amount that has already fallen due.**
+
+Refusals
+- A policy is accepted exactly when it lists its home city and every grade that a city has, and some
+  grade takes no credit. Its terms are kept as written, and a city's grade on any day is the latest
+  that it had been given by then.
+- A history is accepted exactly when its dependents and events keep the rules in NOTES.md. A refusal
+  names the first dependent who's listed twice, or the first event that breaks a rule, with its
+  number and date.
+
+Days
+- From the first posting to the day before any separation, each of the employee's days has exactly
+  one place: the home city during a home trip, or else the city of any temporary duty, or else of
+  any evacuation, or else the post. No other day has one.
 - A dependent's days are just those from their arrival until their departure, an evacuation, a new
   posting or a separation, less any on a home trip, and they count at the post.
-- A statement has each of a person's days in exactly one row, with that day's city, reason, grade and
-  weight.
-- Each person's weighted time is the sum of the weights of their own days abroad. Their trips and the
-  time toward the next add up to it, with no whole trip held back.
+- Each of a person's days before a statement's date is in exactly one of its rows, with that day's
+  city, reason, grade and weight. A day in the home city counts for 0.
+
+Home trips
+- Each person's weighted time is the sum of the weights of their own days abroad. Their trips earned
+  and the time toward the next add up to it, with no whole trip held back.
 - A trip is accepted only if the traveller's own earlier days have earned it, on top of those they've
   taken. Trips taken are those begun by the standing's morning. Taken and left add up to earned, and
   what's left is never negative.
 - A day on a home trip adds nothing to the traveller's weighted time or hardship credit.
 - Two accepted histories that differ only in one person's home trips give the same rotation date,
   the same amounts repayable and due, and the same trips and weighted time for everyone else.
-- Each posting begins one tour, which the very next posting or separation ends. A standing shows the
-  latest tour, and where the employee is that day.
-- A repayment arises only if the employee both asked for that tour's move and chose to end it. The
-  cost of an ordered move is never repayable.
-- Once a tour has had an evacuation, nothing is repayable for its move, and nothing falls due when it
-  ends. Of two people with the same moves and extensions, one owes less for a move only if they were
-  evacuated during the tour that it began.
-- What's repayable is exactly what NOTES.md says, to the cent, and all that has fallen due is listed
-  once. It's never more than the move cost, never rises during a tour, even with an extension, and
-  is nothing once rotation is due.
-- Rotation is due on the first day that a tour abroad has reached the limit of its post's grade, or
-  on the furthest `until` of its extensions so far if that's later. The days left are counted to it.
+
+Rotation and requests
+- Each posting begins one tour, which the very next posting or separation ends. While the employee
+  is in service, a standing shows their current tour, and where they are that day.
+- Rotation is due on the first day that a tour abroad has reached the limit for its post's grade on
+  that day, or on the furthest `until` of its extensions so far if that's later. The days left are
+  counted to it.
 - From an extension's day to the end of its tour, there's a rotation date, and it isn't before
   `until`.
-- Of two accepted histories that differ only in one extension, the one with it never has the earlier
-  rotation date. They have the same date before its day, and in every other tour.
-- Someone whose post is the same as on the day before has the same tour. They have the same rotation
-  date too, unless an extension is dated that day.
+- Adding an extension never brings rotation forward. It doesn't change the rotation date of another
+  tour, or the one in a standing from before the extension's day.
+- Someone who's posted to the same city as on the day before is on the same tour. They have the same
+  rotation date too, unless an extension is dated that day.
 - Hardship credit is the part of the weight above 1, for each day abroad in the last `credit_months`.
   The grades that may be requested are those that it reaches. There's always one, and more credit
   never closes one.
-- No input makes the command or the library overflow or panic. That doesn't cover running out of
-  memory.
+
+Relocation costs
+- A repayment arises only if the employee both asked for that tour's move and chose to end it. The
+  cost of an ordered move is never repayable.
+- Once a tour has had an evacuation, nothing is repayable for its move, and nothing falls due when it
+  ends. An evacuation never changes what's owed for another tour's move.
+- What's repayable is exactly what NOTES.md says, to the cent, and all that has fallen due is listed
+  once.
+- What's repayable is never more than the move cost, and is nothing once rotation is due. During a
+  tour, it never rises from one day to the next. But an extension can put off the day on which it's
+  cancelled, so someone may owe more than they would have without the extension.
+
+No input makes the command or the library overflow or panic. That doesn't cover running out of
+memory.
 
 ## What's only tested
 
@@ -144,6 +161,9 @@ either side, examples cover reading the JSON files, the printed reports, their J
 codes. They also cover the reason that's given for refusing an event or a policy, including how
 far short a traveller is. Generated staff files show that the command names every refused history,
 and then reports on nobody.
+
+Refusing an unknown or missing field is part of reading the JSON. A program that reads histories for
+the library should use `json.decode_strict`, since `json.decode` skips a misspelt field.
 
 A model that lives through a career a day at a time, and shares nothing with the claims, checks whole
 standings and statements on generated histories. Only tests show that a statement's rows are in date
