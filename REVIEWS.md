@@ -44,3 +44,48 @@ demo/policy.json unless a change to it is given.
    one to Jakarta on the same day, makes all 9,000.00 fall due.
 8. **The library has no reader for a history.** A caller who uses `json.decode<Employee>` has unknown
    fields skipped, so `"costs": 9000` gives 0.00 repayable. The command refuses such a field.
+
+## 2027-01-08, at 49c5975 (a second look at the same code)
+
+No bug was found.
+
+### What was tried
+- The policy file: a city, grade or date given twice, gradings out of order, other ways to write a
+  date or a number, and values past each limit. Also a byte order mark, CRLF, UTF-16, Latin-1, a
+  million levels of nesting, and the two files swapped. Each was read rightly or refused.
+- 97,262 events of every type, with fields missing, reordered or borrowed from another type. Just
+  those with the right fields were read.
+- The printed reports against their JSON, cell by cell, for 1,500 random histories on ten dates from
+  0000-01-01 to 9999-12-31, with names in several scripts. All agreed, and each person's rows were
+  in order and added up to their standing.
+- Bad options, a closed output, and a slow reader of 50,000 reports or refusals, who lost no line.
+  A staff file that was being replaced by renaming gave one version's whole report in all 200 runs.
+- The library: a draft, histories, and 10,000 standings and statements, written as JSON and read back.
+- Size: 5,000 employees under a policy of 960,000 gradings took about 2 s, and 14,000 tours in cities
+  that are regraded daily took 3 s. A family's cost grows with the square of its size, to 15 s and
+  1.5 GB for 5,000 dependents, which no real family comes near.
+
+### For the owner to decide
+These add to the eight above. Each follows the rules as written, and was run with demo/policy.json
+unless a change to it is given. The standing is on 2026-03-01 unless another day is given.
+
+9. **An evacuation from a city of temporary duty is taken as one from the post.** Ana asks to go to
+   London on 2025-01-01, at a cost of 9,000, and Sam arrives that day. She begins duty in Port Moresby
+   on 2025-02-01, and is evacuated from there to Singapore on 2025-03-01. On 2025-09-01, she's shown
+   as still in Port Moresby, with a credit of 212.00 and nothing repayable, and Sam as away, with
+   59.00 weighted days. Recorded as a second `temporary_duty`, it gives 28.00, 6,004.10 and 243.00.
+   Neither README.md nor NOTES.md warns against the first way.
+10. **An arrival that's listed just above its posting is lost, with no warning.** Ana is in London
+    without Sam, and both move to Port Moresby on 2025-01-01. If Sam's arrival comes first, it counts
+    for London, and Sam is away with nothing earned. In the other order, Sam has a trip and 308.00
+    days toward the next. Should an arrival be refused if a posting ends it on the same day?
+11. **Moving the head office turns years at home into years abroad.** Ana is posted to Wellington on
+    2020-01-01, and follows the office to Auckland on 2026-01-01. Add that city and make it `home`,
+    and she has earned 4 home trips without ever leaving the head office. Should `home` have dates?
+12. **A week's regrading ends a tour for good.** Ana has been in London since 2024-01-01, and is due on
+    2028-01-01. Make London grade D from 2025-08-01, and A again from 2025-08-08. She's now 212 days
+    overdue, 26 months into a tour at a post that allows 48. Only an extension puts that back.
+13. **Someone who's rehired starts from nothing.** Ana serves 2025 in Port Moresby, leaves on
+    2026-01-01, and is rehired for London a month later. Her second record has none of her unused trip,
+    her 190.00 days toward the next, or her credit, so she can't request A or B. And if it's misdated
+    2025-06-01, both records are accepted, and seven months count at two posts.
