@@ -1006,3 +1006,56 @@ test "an extension belongs to the tour that it's listed in, wherever the employe
     expect run_command("standing p s --on 2026-03-01") == CommandResult { stdout }
   })
 }
+
+fn on_duty_from_london(name: Name, later: List<Event>) -> Employee {
+  earlier: List<Event> = [
+    requested("2025-01-01", "London", 9000),
+    arrives("2025-01-01", "Sam"),
+    duty("2025-02-01", "Port Moresby"),
+  ]
+  Employee { name, dependents: ["Sam"], events: earlier + later }
+}
+
+test "an evacuation during temporary duty is refused, with both ways to record it" with scenarios {
+  ana = on_duty_from_london("Ana", [evacuated("2025-03-01", "Singapore")])
+  stderr = "postings: employee 1, Ana: event 4, on 2025-03-01: the employee is on temporary duty. "
+    + "If the city of duty was evacuated, record a second temporary_duty. If the post was, "
+    + "end the duty, record the evacuation, and begin the duty again if it goes on\n"
+  with_demo_policy([ana], () => {
+    expect run_command("standing p s --on 2025-09-01") == CommandResult { exit_code: 1, stderr }
+  })
+}
+
+test "leaving the city of duty cancels nothing, and an evacuation of the post does" with scenarios {
+  ana = on_duty_from_london("Ana", [duty("2025-03-01", "Singapore")])
+  ben = on_duty_from_london("Ben", [
+    event("2025-03-01", :temporary_duty_end),
+    evacuated("2025-03-01", "Singapore"),
+    duty("2025-03-01", "Port Moresby"),
+  ])
+  stdout = """
+    Employee         Ana
+    Standing on      2025-09-01
+    Post             London, since 2025-01-01
+    Now in           Singapore, grade A (temporary duty)
+    Must rotate      2029-01-01 (1,218 days left)
+    May request      C, D (hardship credit 28.00)
+    Still repayable  6,004.10
+    Home trips       0 left (0 earned, 0 taken), and 271.00 weighted days toward the next
+      Sam (at post)  0 left (0 earned, 0 taken), and 243.00 weighted days toward the next
+
+    Employee         Ben
+    Standing on      2025-09-01
+    Post             London, since 2025-01-01
+    Now in           Port Moresby, grade D (temporary duty)
+    Must rotate      2029-01-01 (1,218 days left)
+    May request      B, C, D (hardship credit 212.00)
+    Still repayable  0.00
+    Home trips       0 left (0 earned, 0 taken), and 455.00 weighted days toward the next
+      Sam (away)     0 left (0 earned, 0 taken), and 59.00 weighted days toward the next
+
+    """
+  with_demo_policy([ana, ben], () => {
+    expect run_command("standing p s --on 2025-09-01") == CommandResult { stdout }
+  })
+}
