@@ -188,7 +188,8 @@ fn Clerk.accepts(self, action: Action) -> Bool {
   if @has_left { return false }
   match action {
     :post(town, _, _) => town != @post and @yesterdays_post != town
-    :send(town) | :evacuate(town) => town != @post
+    :send(town) => town != @post
+    :evacuate(town) => town != @post and @duty is none
     :recall => @duty is not none
     :reopen => @haven is not none
     :arrive(child) =>

@@ -1,5 +1,5 @@
 // Where an employee stands on a given day.
-part proofs/extensions, proofs/standing, proofs/trips
+part proofs/extensions, proofs/slips, proofs/standing, proofs/trips
 
 import json { Json }
 import time { Date }
@@ -234,6 +234,22 @@ pub proof fn an_extension_only_delays_its_tour(
   }
 }
 
+// Nobody is shown on duty in a city that an evacuation may have taken them out of.
+pub proof fn an_evacuee_is_never_left_on_duty(policy: Policy, employee: Employee, on: Date) {
+  spec past = Record(policy, employee).by(on.day_number())
+
+  claim if Standing(policy, employee, on) returns found
+      and found.service is :serving(current)
+      and current.whereabouts.reason is :temporary_duty {
+    was_sent_since_any_evacuation(past, current.whereabouts.city)
+  }
+
+  if Standing(policy, employee, on) returns _ {
+    past_is_sound(policy, employee, Career(policy, employee), on.day_number())
+    duty_follows_every_evacuation(past, policy, employee.dependents)
+  }
+}
+
 fn service(policy: Policy, career: Career, begun: [Tour], on: Date) -> Service {
   spec past = career.record().by(on.day_number())
 
@@ -390,6 +406,14 @@ spec fn Service.owes_only_for_own_move(self, past: [Event]) -> Bool {
     and move.change.value is :posting(posting)
     and 0 <= current.repayable <= if posting.initiator is :employee { posting.cost } else { 0 }
     and (current.repayable == 0 or not record.has_evacuation_in(past, moves.size - 1))
+}
+
+spec fn was_sent_since_any_evacuation(past: [Event], city: Name) -> Bool {
+  any sent in 0..past.size {
+    past[sent].change.value is :temporary_duty(to)
+      and to.city == city
+      and every later in sent + 1..past.size { past[later].change.value is not :evacuation(_) }
+  }
 }
 
 spec fn has_extension_on(events: [Event], day: Day) -> Bool {
