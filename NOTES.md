@@ -25,6 +25,7 @@ cost winding down, so prompt paperwork can leave someone owing more than late pa
 13. A home trip never changes the rotation date, what's owed, or anyone else's trips.
 14. Once my tour is extended, I'm not due to rotate from it before the agreed date.
 15. An extension never brings my rotation forward, or changes that of another tour.
+16. I'm never shown on temporary duty that began before an evacuation.
 
 ## Other rules
 Days
@@ -32,8 +33,8 @@ Days
   isn't served yet. A day of travel belongs to the destination.
 - Events on one day happen in the order listed.
 - An employee's days belong to the city where they are, at its grade.
-- Temporary duty comes before an evacuation while both are on. A second one of either moves the
-  employee on to its city. Record an evacuation of the family alone as departures.
+- Temporary duty may begin during an evacuation, and comes first while both are on. A second one of
+  either moves the employee on to its city. Record an evacuation of the family alone as departures.
 - After each posting and each evacuation, a dependent earns nothing until their arrival is recorded.
   One who stays on at the old post earns nothing there, and their departure from it is refused.
 
@@ -73,8 +74,8 @@ Relocation costs
 - Resigning, or moving at one's own request, makes the rest due. An ordered posting or a dismissal
   cancels it for good. A requested move to the home city is repayable like any other.
 - An evacuation cancels the rest for good, from its day to the end of that tour. Every one counts,
-  even one that ends on the day that it begins, or comes during temporary duty. On a day with a
-  posting, the order of the events decides which tour it's in.
+  even one that ends on the day that it begins. On a day with a posting, the order of the events
+  decides which tour it's in.
 - Temporary duty and a family's departures cancel nothing.
 - Payments aren't recorded, so what has fallen due stays listed. All amounts are in one currency.
 
@@ -87,6 +88,7 @@ Refusals
   twice, or at an evacuated post. Names must match exactly, and unknown fields are refused.
 - A posting is also refused if its city was the employee's post on the day before, whoever wanted it
   and whatever events come between.
+- An evacuation that has none of those faults is refused during temporary duty, even a second one.
 - A `home_trip` is refused for the first of these that holds: the employee is posted at home; the home
   city has no grade that day; the traveller is on a trip already; the traveller is the employee on
   temporary duty, or a dependent who isn't living at the post; or the traveller has no whole trip

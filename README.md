@@ -76,6 +76,10 @@ A posting is refused if its city is the employee's post, or was on the day befor
 and back on one day can't restart a tour. That's as far as the check goes: a return after a single
 day posted elsewhere is accepted, and begins a new tour with its full limit.
 
+**An evacuation is always of the post,** so one is refused during temporary duty. If the city of duty
+was evacuated, record a second `temporary_duty`. If the post was, end the duty, record the evacuation,
+and begin the duty again if it goes on.
+
 An extension is refused if the employee is posted at home, or if `until` isn't after the event's own
 day. Someone who's overdue may be extended, but that never brings back a cost that was cancelled when
 their rotation fell due.
@@ -109,6 +113,7 @@ Days
 - From the first posting to the day before any separation, each of the employee's days has exactly
   one place: the home city during a home trip, or else the city of any temporary duty, or else of
   any evacuation, or else the post. No other day has one.
+- Someone who's shown on temporary duty was sent to that city after every evacuation so far.
 - A dependent's days are just those from their arrival until their departure, an evacuation, a new
   posting or a separation, less any on a home trip, and they count at the post.
 - Each of a person's days before a statement's date is in exactly one of its rows, with that day's

@@ -35,6 +35,10 @@ pub table Conflict | message: Str {
   on_duty          | "the employee is on temporary duty"
   not_on_trip      | "the traveller isn't on a home trip"
   arrival_on_trip  | "that dependent is on a home trip, so their return is a home_trip_end"
+  unclear_evacuation
+    | "the employee is on temporary duty. If the city of duty was evacuated, "
+      + "record a second temporary_duty. If the post was, end the duty, record the evacuation, "
+      + "and begin the duty again if it goes on"
 }
 
 pub fn Assignment.new(take post: Frozen<City>) -> Assignment { Assignment { post } }
@@ -79,6 +83,9 @@ pub fn Assignment.end_duty(edit self) {
 
 pub fn Assignment.evacuate(edit self, take haven: Frozen<City>) {
   if haven.name == @post.name { fail Conflict.same_city }
+
+  // The event doesn't say which city was left, and during duty it could be either.
+  if @duty is not none { fail Conflict.unclear_evacuation }
   @family = Set()
   @travellers = Set()
   @haven = haven

@@ -26,11 +26,11 @@ test "the family stays at the post during temporary duty" {
   expect career.city_on(:employee, "2024-03-01") == "Jakarta"
 }
 
-test "someone on duty elsewhere joins an evacuation when the duty ends" {
+test "an evacuee may go on duty, and comes back to the evacuation" {
   career = career_of([
     ordered("2024-01-01", "Jakarta"),
-    duty("2024-02-01", "London"),
-    evacuated("2024-02-10", "Singapore"),
+    evacuated("2024-02-01", "Singapore"),
+    duty("2024-02-10", "London"),
     event("2024-03-01", :temporary_duty_end),
     event("2024-04-01", :evacuation_end),
   ])
@@ -191,4 +191,17 @@ test "an extension needs a tour abroad, and has to run past its own day" {
 
 test "a history can't begin with an extension" {
   expect career_of([extended("2024-01-01", "2025-01-01")]) fails :bad_event(1, _, :not_yet_posted)
+}
+
+test "an evacuation during duty is refused, even a second one, but for any other fault first" {
+  on = "2024-01-01"
+  earlier = after_years_abroad([each(departs(on, "Ben"), evacuated(on, "Jakarta"))])
+  (city, problem) = each(
+    ("Singapore", Problem.conflict(:unclear_evacuation)),
+    ("London", Problem.conflict(:unclear_evacuation)),
+    ("Port Moresby", Problem.conflict(:same_city)),
+    ("Oslo", Problem.unknown_city("Oslo")),
+  )
+  expect refusal(earlier + [duty(on, "London"), evacuated(on, city)])
+    == "event 5, on {on}: {problem}"
 }

@@ -244,7 +244,9 @@ pub spec fn fits_whereabouts(
 
   match event.change.value {
     :posting(to) => to.city != post and is_graded(policy, to.city, day)
-    :temporary_duty(to) | :evacuation(to) => to.city != post and is_graded(policy, to.city, day)
+    :temporary_duty(to) => to.city != post and is_graded(policy, to.city, day)
+    :evacuation(to) =>
+      to.city != post and is_graded(policy, to.city, day) and duty_after(past) is none
     :temporary_duty_end => duty_after(past) is not none
     :evacuation_end => haven_after(past) is not none
     :arrival(who) => dependents.has(who.name)

@@ -1,6 +1,6 @@
 import ./history { Event }
 import ./samples {
-  career_of, date, day, duty, evacuated, extended, let_go, ordered, requested, resigns,
+  career_of, date, day, duty, evacuated, event, extended, let_go, ordered, requested, resigns,
 }
 
 fn tours_of(take events: List<Event>) -> List<Tour> {
@@ -55,11 +55,13 @@ test "resigning after an ordered move costs nothing, for that move or the one be
   ]) == []
 }
 
-test "an evacuation cancels the cost at home too, and during temporary duty" {
+test "an evacuation cancels the cost at home too, and between two spells of duty" {
   expect bills([
     requested("2025-01-01", each("Wellington", "London"), 1000),
     duty("2025-02-01", "Jakarta"),
+    event("2025-03-01", :temporary_duty_end),
     evacuated("2025-03-01", each("Jakarta", "Singapore")),
+    duty("2025-03-01", "Jakarta"),
     resigns("2026-01-01"),
   ]) == []
 }
