@@ -1059,3 +1059,12 @@ test "leaving the city of duty cancels nothing, and an evacuation of the post do
     expect run_command("standing p s --on 2025-09-01") == CommandResult { stdout }
   })
 }
+
+test "a posting that corrects another on the same day is refused" with scenarios {
+  events = [requested("2025-01-01", "London", 9000), requested("2025-01-01", "Jakarta", 5000)]
+  stderr = "postings: employee 1, Ana: event 2, on 2025-01-01: "
+    + "there's already a posting on that day\n"
+  with_demo_policy([Employee { name: "Ana", events }], () => {
+    expect run_command("standing p s --on 2026-03-01") == CommandResult { exit_code: 1, stderr }
+  })
+}
