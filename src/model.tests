@@ -187,7 +187,7 @@ fn Clerk.close_tour(edit self, initiator: Initiator) {
 fn Clerk.accepts(self, action: Action) -> Bool {
   if @has_left { return false }
   match action {
-    :post(town, _, _) => town != @post and @yesterdays_post != town
+    :post(town, _, _) => town != @post and @yesterdays_post != town and @since != @today
     :send(town) => town != @post
     :evacuate(town) => town != @post and @duty is none
     :recall => @duty is not none
@@ -444,9 +444,13 @@ test "they agree on every run of three events" {
     :depart(:ben),
     :separate(:employee),
   ]
-  then_wait = each(0, 20)
+
+  // No posting is accepted on the day of the first, so some runs begin a day later, after an
+  // extension that changes nothing.
+  (days_first, then_wait) = each((0, 0), (1, 0), (0, 20), (1, 20))
+  waiting = Step { action: :extend(1), then_wait: days_first }
   steps = [each(actions), each(actions), each(actions)].map(action => Step { action, then_wait })
-  compare(:suva, steps, [Regrading { day: 35, town: :suva, level: :hard }])
+  compare(:suva, [waiting] + steps, [Regrading { day: 35, town: :suva, level: :hard }])
 }
 
 test "they agree on every run of three postings, on one day or a day apart" {

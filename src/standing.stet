@@ -250,6 +250,20 @@ pub proof fn an_evacuee_is_never_left_on_duty(policy: Policy, employee: Employee
   }
 }
 
+// Nobody repays a move to a post that another posting replaced on the same day.
+pub proof fn a_replaced_posting_is_never_repaid(policy: Policy, employee: Employee, on: Date) {
+  spec moves = Record(policy, employee).moves_by(on.day_number())
+
+  claim if Standing(policy, employee, on) returns found {
+    every due in found.repayments { is_for_a_posting_that_stood(due, moves) }
+  }
+
+  if Standing(policy, employee, on) returns _ {
+    past_is_sound(policy, employee, Career(policy, employee), on.day_number())
+    postings_are_days_apart(Record(policy, employee).by(on.day_number()), policy, employee.dependents)
+  }
+}
+
 fn service(policy: Policy, career: Career, begun: [Tour], on: Date) -> Service {
   spec past = career.record().by(on.day_number())
 
@@ -406,6 +420,17 @@ spec fn Service.owes_only_for_own_move(self, past: [Event]) -> Bool {
     and move.change.value is :posting(posting)
     and 0 <= current.repayable <= if posting.initiator is :employee { posting.cost } else { 0 }
     and (current.repayable == 0 or not record.has_evacuation_in(past, moves.size - 1))
+}
+
+// The employee left that post on a later day than they were posted to it, or left the service.
+spec fn is_for_a_posting_that_stood(due: Repayment, moves: [Event]) -> Bool {
+  any at in 0..moves.size - 1 {
+    moves[at].change.value is :posting(posting)
+      and posting.city == due.post
+      and moves[at + 1].on == due.on
+      and (moves[at].on.day_number() < due.on.day_number()
+        or moves[at + 1].change.value is :separation(_))
+  }
 }
 
 spec fn was_sent_since_any_evacuation(past: [Event], city: Name) -> Bool {

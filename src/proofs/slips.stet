@@ -24,3 +24,21 @@ proof fn duty_follows_every_evacuation(past: [Event], policy: Policy, dependents
     duty_follows_every_evacuation(past[..past.size - 1], policy, dependents)
   }
 }
+
+proof fn postings_are_days_apart(past: [Event], policy: Policy, dependents: [Name]) {
+  spec moves = record.moves_in(past)
+
+  require is_sound(past, policy, dependents)
+
+  claim every at in 0..moves.size - 1 {
+    if moves[at].change.value is :posting(_) and moves[at + 1].change.value is :posting(_) {
+      moves[at].on.day_number() < moves[at + 1].on.day_number()
+    }
+  }
+
+  if past.last() is some(last) {
+    prove record.can_follow(last, past[..past.size - 1], policy, dependents)
+    last_is_latest(past, policy, dependents)
+    postings_are_days_apart(past[..past.size - 1], policy, dependents)
+  }
+}
