@@ -76,6 +76,8 @@ A posting is refused if its city is the employee's post, or was on the day befor
 and back on one day can't restart a tour. That's as far as the check goes: a return after a single
 day posted elsewhere is accepted, and begins a new tour with its full limit.
 
+A second posting on one day is refused too, so to correct a posting, edit it.
+
 **An evacuation is always of the post,** so one is refused during temporary duty. If the city of duty
 was evacuated, record a second `temporary_duty`. If the post was, end the duty, record the evacuation,
 and begin the duty again if it goes on.
@@ -148,6 +150,7 @@ Rotation and requests
 Relocation costs
 - A repayment arises only if the employee both asked for that tour's move and chose to end it. The
   cost of an ordered move is never repayable.
+- Nothing falls due for a move to a post that another posting replaced on the same day.
 - Once a tour has had an evacuation, nothing is repayable for its move, and nothing falls due when it
   ends. An evacuation never changes what's owed for another tour's move.
 - What's repayable is exactly what NOTES.md says, to the cent, and all that has fallen due is listed

@@ -34,6 +34,7 @@ pub type Problem =
   | not_yet_posted
   | separated
   | same_day_return
+  | second_posting
   | conflict(Conflict)
   | unearned_trip(short_by: WeightedDays)
   | expired_extension
@@ -48,6 +49,7 @@ Problem is Shown {
       :not_yet_posted => "a history has to begin with a posting"
       :separated => "the employee has already left the service"
       :same_day_return => "that city was the employee's post on the day before"
+      :second_posting => "there's already a posting on that day"
       :conflict(conflict) => conflict.message
       :unearned_trip(short_by) =>
         "the traveller has no trip left, and is {short_by} weighted days short"
@@ -174,6 +176,13 @@ fn Career.add(
   proof post_before(@statuses, policy, @events, day)
   if is_same_day_return(event, @statuses) { fail Problem.same_day_return }
 
+  if event.change.value is :posting(_) {
+    // The first posting would be a tour of no days, whose whole cost could fall due.
+    if @events_on(day).any(above => above.change.value is :posting(_)) {
+      fail Problem.second_posting
+    }
+  }
+
   if event.change.value is :home_trip(who) {
     traveller = who.member()
     balance = balances.get(traveller) else Balance {}
@@ -185,6 +194,12 @@ fn Career.add(
   proof leave.stays_in_credit(@record(), event, extended)
   @events.push(event)
   @statuses.change(day, status)
+}
+
+fn Career.events_on(self, day: Day) -> [Event] {
+  proved require not @statuses.changes_after(day)
+
+  @events[@statuses.entries.partition_point(entry => entry.from < day)..]
 }
 
 // A posting to the post of the day before would start its limit again, with no day spent elsewhere.

@@ -1,6 +1,6 @@
 import ./samples {
   arrives, career_of, comes_back, day, demo_policy, departs, duty, evacuated, event, extended,
-  goes_home, ordered, resigns,
+  goes_home, ordered, requested, resigns,
 }
 
 fn Career.city_on(self, member: Member, on: Text) -> Text? {
@@ -204,4 +204,21 @@ test "an evacuation during duty is refused, even a second one, but for any other
   )
   expect refusal(earlier + [duty(on, "London"), evacuated(on, city)])
     == "event 5, on {on}: {problem}"
+}
+
+test "a second posting on one day is refused, whoever wanted either, but a separation isn't" {
+  on = "2024-01-01"
+  first = each(ordered(on, "London"), requested(on, "London"))
+  second = each(ordered(on, "Jakarta"), requested(on, "Jakarta"))
+  expect career_of([first, second]) fails :bad_event(2, _, :second_posting)
+  expect career_of([first, duty(on, "Singapore"), second]) fails :bad_event(3, _, :second_posting)
+  expect career_of([first, ordered(on, "Oslo")]) fails :bad_event(2, _, :unknown_city("Oslo"))
+  expect refusal([first, resigns(on)]) == "accepted"
+}
+
+test "a second posting is refused on the calendar's first day too" {
+  on = "0000-01-01"
+  ancient = Policy.from_json(samples.policy_json.replace("2015-01-01", on))
+  employee = Employee { name: "Ana", events: [ordered(on, "London"), ordered(on, "Jakarta")] }
+  expect Career(ancient, employee) fails :bad_event(2, _, :second_posting)
 }

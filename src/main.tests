@@ -351,22 +351,26 @@ test "a posting away and back on one day is refused" with scenarios {
   })
 }
 
-test "a posting back is refused whatever comes between, and before its day comes" with scenarios {
+test "a second posting is refused whatever comes between, and before its day comes" with scenarios {
+  (city, why) = each(
+    ("Port Moresby", "that city was the employee's post on the day before"),
+    ("London", "the employee is already posted to that city"),
+    ("Wellington", "there's already a posting on that day"),
+  )
   events = [
     ordered("2025-01-01", "Port Moresby"),
     ordered("2026-06-30", "London"),
     arrives("2026-06-30", "Kai"),
-    requested("2026-06-30", "Wellington"),
+    requested("2026-06-30", city),
     ordered("2026-06-30", "Port Moresby"),
   ]
-  stderr = "postings: employee 1, Ana: event 5, on 2026-06-30: "
-    + "that city was the employee's post on the day before\n"
+  stderr = "postings: employee 1, Ana: event 4, on 2026-06-30: {why}\n"
   with_staff([Employee { name: "Ana", dependents: ["Kai"], events }], () => {
     expect run_command("standing p s --on 2025-06-01") == CommandResult { exit_code: 1, stderr }
   })
 }
 
-test "a return after a day elsewhere begins a tour, as do other postings on one day"
+test "a return after a day elsewhere begins a tour, but other postings on one day don't"
     with scenarios {
   left: List<Event> = [ordered("2025-01-01", "Port Moresby"), ordered("2026-06-30", "London")]
   ana = Employee { name: "Ana", events: left + [ordered("2026-07-01", "Port Moresby")] }
@@ -385,17 +389,13 @@ test "a return after a day elsewhere begins a tour, as do other postings on one 
     Still repayable  0.00
     Home trips       2 left (2 earned, 0 taken), and 73.00 weighted days toward the next
 
-    Employee         Eru
-    Standing on      2026-08-01
-    Post             London, since 2026-06-30
-    Now in           London, grade A (at post)
-    Must rotate      2030-06-30 (1,429 days left)
-    May request      A, B, D (hardship credit 545.00)
-    Still repayable  0.00
-    Home trips       2 left (2 earned, 0 taken), and 42.00 weighted days toward the next
-
     """
+  stderr = "postings: employee 2, Eru: event 3, on 2026-06-30: "
+    + "there's already a posting on that day\n"
   with_staff([ana, eru], () => {
+    expect run_command("standing p s --on 2026-08-01") == CommandResult { exit_code: 1, stderr }
+
+    write_file("s", "[{json.encode(ana)}]")
     expect run_command("standing p s --on 2026-08-01") == CommandResult { stdout }
   })
 }

@@ -260,7 +260,11 @@ pub proof fn a_replaced_posting_is_never_repaid(policy: Policy, employee: Employ
 
   if Standing(policy, employee, on) returns _ {
     past_is_sound(policy, employee, Career(policy, employee), on.day_number())
-    postings_are_days_apart(Record(policy, employee).by(on.day_number()), policy, employee.dependents)
+    postings_are_days_apart(
+      Record(policy, employee).by(on.day_number()),
+      policy,
+      employee.dependents,
+    )
   }
 }
 

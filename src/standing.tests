@@ -1,4 +1,4 @@
-import ./samples { arrives, date, demo_policy, evacuated, ordered, requested, resigns }
+import ./samples { arrives, date, demo_policy, evacuated, let_go, ordered, requested, resigns }
 
 fn standing_of(take events: List<Event>, on: Text) -> Standing {
   Standing(demo_policy(), Employee { name: "Ana", dependents: ["Ben"], events }, date(on))
@@ -60,7 +60,8 @@ test "of two moves on one day, the first ends the tour and decides who pays" {
   asked = requested("2025-01-01", "London", 1000)
   order = ordered("2026-01-01", "Jakarta", 2000)
   expect standing_of([asked, order, resigns("2026-01-01")], "2026-01-01").repayments == []
-  expect standing_of([asked, requested("2026-01-01", "Singapore"), order], "2026-01-01").repayments
+  own_moves = [asked, requested("2026-01-01", "Singapore"), let_go("2026-01-01")]
+  expect standing_of(own_moves, "2026-01-01").repayments
     == [Repayment { on: date("2026-01-01"), post: "London", amount: 500 }]
 }
 
