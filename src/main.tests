@@ -219,11 +219,12 @@ test "each history with any kind of fault has one line, and no other has" (slips
     with scenarios {
   var histories = List<Text>(), faults = List<(Int, Slip)>()
   for at, drawn in slips {
+    history = sound_history.replace("Ana", "Ana {at + 1}")
     if drawn is some(slip) {
-      histories.push(sound_history.replace(slip.before, slip.after))
+      histories.push(history.replace(slip.before, slip.after))
       faults.push((at + 1, slip))
     } else {
-      histories.push(sound_history)
+      histories.push(history)
     }
   }
 
@@ -236,7 +237,7 @@ test "each history with any kind of fault has one line, and no other has" (slips
     lines = outcome.stderr.lines()
     expect lines.size == faults.size
     for at, (number, slip) in faults {
-      expect lines[at].starts_with("postings: employee {number}, Ana: ")
+      expect lines[at].starts_with("postings: employee {number}, Ana {number}: ")
       expect lines[at].contains(slip.clue)
     }
   })
@@ -1151,4 +1152,87 @@ test "a rehire on the day of leaving, and other near misses, are accepted" with 
   with_demo_policy(staff, () => {
     expect run_command("standing p s --on 2026-03-01") == CommandResult { stdout }
   })
+}
+
+type Offset = Int where 0 <= it <= 12
+
+// One record, whose dates count from the start of 2025. With no length, it never ends.
+data Spell { is_namesake: Bool, start: Offset, length: Offset?, has_own_fault: Bool }
+
+// Names have to match exactly, so these are two people.
+fn Spell.name(self) -> Name {
+  if @is_namesake { "ana" } else { "Ana" }
+}
+
+fn Spell.has(self, day: Int) -> Bool { @start <= day < @start + (@length else 99) }
+
+fn Spell.employee(self) -> Employee {
+  var events: List<Event> = [ordered("2025-01-{(1 + @start).zero_pad(2)}", "London")]
+  if @length is some(days) {
+    events.push(resigns("2025-01-{(1 + @start + days).zero_pad(2)}"))
+  }
+
+  Employee { name: @name(), dependents: if @has_own_fault { ["Jo", "Jo"] } else { [] }, events }
+}
+
+// The reasons that the last of these records may be refused for. There are none if it's sound.
+fn fair_reasons(spells: [Spell]) -> List<Text> {
+  own = spells[spells.size - 1]
+  if own.has_own_fault { return ["Jo is listed twice as a dependent"] }
+  var reasons = List<Text>()
+  for at, above in spells[..spells.size - 1] {
+    if above.has_own_fault or above.name() != own.name() { continue }
+    for day in 0..25 {
+      if above.has(day) and own.has(day) {
+        reasons.push_unique(
+          "overlaps employee {at + 1}, whose record has the same name and shares a day of service"
+        )
+      }
+    }
+  }
+
+  reasons
+}
+
+fn check_overlaps(spells: [Spell]) {
+  with_demo_policy(spells.map(spell => spell.employee()), () => {
+    outcome = run_command("standing p s --on 2025-01-06 --json")
+    var lines = outcome.stderr.lines().reversed()
+    expect outcome.exit_code == if lines.is_empty() { 0 } else { 1 }
+    expect outcome.stdout.lines().size == if lines.is_empty() { spells.size } else { 0 }
+
+    for at, spell in spells {
+      reasons = fair_reasons(spells[..at + 1])
+      if reasons.is_empty() { continue }
+      line = lines.pop() else "accepted"
+      expect reasons.any(why => line == "postings: employee {at + 1}, {spell.name()}: {why}")
+    }
+
+    expect lines.is_empty()
+  })
+}
+
+test "just the records that share a day with a sound one above are refused" (spells: List<Spell>)
+    with scenarios {
+  check_overlaps(spells)
+}
+
+// Among these, the third may share a day only with a second that's refused itself.
+test "the same holds of every three records in a few days" with scenarios {
+  spans: List<(Offset, Offset?)> = [
+    (0, 1),
+    (0, 2),
+    (0, 4),
+    (1, 0),
+    (1, 1),
+    (1, 2),
+    (2, none),
+    (3, 1),
+  ]
+  check_overlaps([each(spans), each(spans), each(spans)].map(((start, length)) => Spell {
+    is_namesake: false,
+    start,
+    length,
+    has_own_fault: false,
+  }))
 }
