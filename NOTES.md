@@ -27,6 +27,7 @@ cost winding down, so prompt paperwork can leave someone owing more than late pa
 15. An extension never brings my rotation forward, or changes that of another tour.
 16. I'm never shown on temporary duty that began before an evacuation.
 17. I never repay a move to a post that another posting replaced on the same day.
+18. No day is counted in two records under my name.
 
 ## Other rules
 Days
@@ -100,6 +101,10 @@ Refusals
   on a trip, even if another event ended it.
 - An `extension` is refused if the employee is posted at home, even while on duty abroad, or else if
   its `until` isn't after its own day.
+- A record is refused if it shares a day of service with one above it of exactly the same name, even
+  one that's refused for an overlap itself. The reason names any one of those. Service runs from the
+  first posting to the day before any separation, even past the standing's date. A record with a
+  fault of its own is named for that alone, and compared with none.
 - If any history is refused, the command names the first fault in each, and reports on nobody.
   Its fields are read before its events are checked. Employees and events are numbered from 1, but
   a field's path, such as `[0].events[2].cost`, counts from 0.

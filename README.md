@@ -72,6 +72,10 @@ in date order. An event has a date, `on`, and a `type`.
 
 `initiator` is `employer` for a move that was ordered, and `employee` for one that was asked for.
 
+**Two people who serve at once need different names.** A record is refused if it shares a day of
+service with one above it of exactly the same name, so a copy with another spelling isn't caught.
+Someone who's rehired gets a second record, which may begin on the day that they left.
+
 A posting is refused if its city is the employee's post, or was on the day before, so a posting away
 and back on one day can't restart a tour. That's as far as the check goes: a return after a single
 day posted elsewhere is accepted, and begins a new tour with its full limit.

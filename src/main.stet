@@ -6,8 +6,9 @@ import io
 import json { Json }
 import system
 import time { Date }
-import ./career { Refusal }
+import ./career { Career, Refusal }
 import ./history { Employee }
+import ./overlaps
 import ./policy { Name, Policy }
 import ./report
 import ./standing { Standing }
@@ -57,20 +58,35 @@ fn report_staff(query: Query, describe: fn(Policy, Employee) -> Text fails Refus
   staff = json.parse_with(staff_json, list_only) catch e { fail Failure.refused(["staff: {e}"]) }
   histories = staff.root().items() catch e { fail Failure.refused(["staff: {e}"]) }
 
-  var answers = List<Text>(), refusals = List<Text>()
+  var answers = List<Text>(), refusals = Map<Int, Text>(), spells = List<overlaps.Spell>()
   for at, written in histories.list() {
-    answers.push(describe(terms, written.decode_strict<Employee>())) catch failure {
+    {
+      employee = written.decode_strict<Employee>()
+      period = Career(terms, employee).service()
+      spells.push(overlaps.Spell { number: at + 1, name: employee.name, period })
+      answers.push(describe(terms, employee))
+    } catch failure {
       why = match failure {
         Refusal(refusal) => "{refusal}"
         // The error's own text is for logs, and hides the name of an unknown field.
         json.Error(e) => "\"{e.path}\": {e.reason}"
       }
 
-      refusals.push("{identify(at + 1, written)}: {why}")
+      refusals[at + 1] = "{identify(at + 1, written)}: {why}"
     }
   }
 
-  if not refusals.is_empty() { fail Failure.refused(refusals) }
+  overlapped = overlaps.find(spells)
+  for spell in spells {
+    above = overlapped.get(spell.number) else continue
+    refusals[spell.number] = "employee {spell.number}, {spell.name}: overlaps employee {above}, "
+      + "whose record has the same name and shares a day of service"
+  }
+
+  if not refusals.is_empty() {
+    fail Failure.refused(refusals.entry_list().sorted_by(line => line.key).map(line => line.value))
+  }
+
   answers.join(if query.as_json { "" } else { "\n" })
 }
 

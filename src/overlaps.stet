@@ -1,0 +1,112 @@
+// Finds the records that would count one person's day twice.
+import ./calendar { Day, Period }
+import ./policy { Name }
+
+// A record's number in the staff file, and its days of service.
+pub data Spell { number: Int, name: Name, period: Period }
+
+// For each record that shares a day with one above it of the same name, the number of such a one.
+pub fn find(spells: [Spell]) -> Map<Int, Int> {
+  claim has_every_overlap(result, spells) and has_only_overlaps(result, spells)
+
+  var found = Map<Int, Int>()
+  by_name = spells.group_by(spell => spell.name)
+  for name, namesakes in by_name {
+    invariant has_only_overlaps(found, spells)
+    invariant every above in spells {
+      every below in spells {
+        if overlap(above, below) and not _rest.has(below.name) { found.has(below.number) }
+      }
+    }
+
+    var served = namesakes.filter(spell => spell.period.days() > 0)
+    served.sort_by(spell => spell.period.from)
+    prove every spell in spells {
+      if spell.name == name and spell.period.days() > 0 { served.has(spell) }
+    }
+
+    spec before = found
+    among = sweep(served)
+    for below, above in among {
+      invariant every number: Int {
+        if before.has(number) or (among.has(number) and not _rest.has(number)) { found.has(number) }
+      }
+
+      found[below] = above
+    }
+  }
+
+  found
+}
+
+// Goes through one name's spells in the order that they begin, since comparing every two would be
+// slow for a name with many. Those that are going on at once all overlap, so only the highest in
+// the file can have escaped notice, and a new one need only be compared with that.
+fn sweep(spells: [Spell]) -> Map<Int, Int> {
+  proved require every spell in spells { spell.name == spells[0].name and spell.period.days() > 0 }
+  proved require every later in 0..spells.size {
+    every earlier in 0..later { spells[earlier].period.from <= spells[later].period.from }
+  }
+
+  claim has_every_overlap(result, spells) and has_only_overlaps(result, spells)
+
+  var found = Map<Int, Int>(), begun = Heap<Spell>()
+  for at, spell in spells {
+    invariant has_every_overlap(found, spells[..at]) and has_only_overlaps(found, spells)
+    invariant is_heap(begun.items(), is_above)
+    invariant every held in begun.items() { spells[..at].has(held) }
+    invariant every done in spells[..at] {
+      begun.items().has(done) or done.period.until <= spells[at - 1].period.from
+    }
+
+    drop_ended(edit begun, spell.period.from)
+    if begun.peek() is some(highest) {
+      if is_above(highest, spell) { found[spell.number] = highest.number }
+      if is_above(spell, highest) { found[highest.number] = spell.number }
+    }
+
+    begun.push(spell, is_above)
+  }
+
+  found
+}
+
+// Leaves at the top the highest spell that hasn't ended by `day`.
+fn drop_ended(edit begun: Heap<Spell>, day: Day) {
+  proved require is_heap(begun.items(), is_above)
+
+  claim is_heap(begun.items(), is_above)
+  claim every held in begun.items() { (old begun).items().has(held) }
+  claim every held in (old begun).items() { begun.items().has(held) or held.period.until <= day }
+  claim if begun.peek() is some(highest) {
+    day < highest.period.until and every held in begun.items() { highest.number <= held.number }
+  }
+
+  while begun.peek() is some(highest) and highest.period.until <= day { begun.pop(is_above) }
+  proof heap_root_is_minimum(begun.items(), is_above)
+}
+
+fn is_above(one: Spell, other: Spell) -> Bool { one.number < other.number }
+
+pub spec fn overlap(above: Spell, below: Spell) -> Bool {
+  above.number < below.number
+    and above.name == below.name
+    and max(above.period.from, below.period.from) < min(above.period.until, below.period.until)
+}
+
+pub spec fn has_every_overlap(found: Map<Int, Int>, spells: [Spell]) -> Bool {
+  every above in spells {
+    every below in spells {
+      if overlap(above, below) { found.has(below.number) }
+    }
+  }
+}
+
+pub spec fn has_only_overlaps(found: Map<Int, Int>, spells: [Spell]) -> Bool {
+  every number, other in found {
+    any above in spells {
+      above.number == other
+        and any below in spells { below.number == number and overlap(above, below) }
+    }
+  }
+}
