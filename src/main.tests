@@ -1236,3 +1236,31 @@ test "the same holds of every three records in a few days" with scenarios {
     has_own_fault: false,
   }))
 }
+
+test "a posting is refused if an arrival is listed above it on that day" with scenarios {
+  events = [
+    ordered("2023-01-01", "London"),
+    arrives("2025-01-01", "Sam"),
+    ordered("2025-01-01", "Port Moresby"),
+  ]
+  stderr = "postings: employee 1, Ana: event 3, on 2025-01-01: "
+    + "an arrival is listed above it on that day\n"
+  with_demo_policy([Employee { name: "Ana", dependents: ["Sam"], events }], () => {
+    expect run_command("standing p s --on 2026-03-01") == CommandResult { exit_code: 1, stderr }
+  })
+}
+
+test "a posting after an arrival is refused whatever comes between, even in advance"
+    with scenarios {
+  events = [
+    ordered("2024-06-01", "London"),
+    arrives("2025-01-01", "Sam"),
+    departs("2025-01-01", "Sam"),
+    ordered("2025-01-01", "Jakarta"),
+  ]
+  stderr = "postings: employee 1, Ana: event 4, on 2025-01-01: "
+    + "an arrival is listed above it on that day\n"
+  with_demo_policy([Employee { name: "Ana", dependents: ["Sam"], events }], () => {
+    expect run_command("days p s --on 2024-12-01 --json") == CommandResult { exit_code: 1, stderr }
+  })
+}
