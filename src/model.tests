@@ -57,6 +57,7 @@ type Clerk {
   since: Date,
   post: Town,
   yesterdays_post: Town? = none,
+  last_arrival: Date? = none,
   bond_cents: Int = 0,
   agreed_dates: List<Date> = [],
   duty: Town? = none,
@@ -187,7 +188,8 @@ fn Clerk.close_tour(edit self, initiator: Initiator) {
 fn Clerk.accepts(self, action: Action) -> Bool {
   if @has_left { return false }
   match action {
-    :post(town, _, _) => town != @post and @yesterdays_post != town and @since != @today
+    :post(town, _, _) =>
+      town != @post and @yesterdays_post != town and @since != @today and @last_arrival != @today
     :send(town) => town != @post
     :evacuate(town) => town != @post and @duty is none
     :recall => @duty is not none
@@ -236,7 +238,10 @@ fn Clerk.apply(edit self, action: Action) {
       @children_on_trips = []
     }
     :reopen => @haven = none
-    :arrive(child) => @family.push(child)
+    :arrive(child) => {
+      @family.push(child)
+      @last_arrival = @today
+    }
     :depart(child) => {
       @family.retain(other => other != child)
       @children_on_trips.retain(other => other != child)

@@ -268,6 +268,28 @@ pub proof fn a_replaced_posting_is_never_repaid(policy: Policy, employee: Employ
   }
 }
 
+// On the day of their arrival, a dependent is at the post or on a trip from it, unless a departure,
+// an evacuation or a separation has taken them away again. So a posting never undoes an arrival.
+pub proof fn an_arrival_holds_on_its_day(policy: Policy, employee: Employee, at: Int, on: Date) {
+  spec past = Record(policy, employee).by(on.day_number())
+
+  require 0 <= at < past.size and past[at].on == on
+
+  claim if past[at].change.value is :arrival(who)
+      and not is_taken_away_after(at, who.name, past)
+      and Standing(policy, employee, on) returns found {
+    any dependent in found.dependents {
+      dependent.name == who.name and (dependent.is_at_post or dependent.is_on_home_trip)
+    }
+  }
+
+  if past[at].change.value is :arrival(who) and Standing(policy, employee, on) returns _ {
+    past_is_sound(policy, employee, Career(policy, employee), on.day_number())
+    post_is_known(past, policy, employee.dependents)
+    arrival_outlasts_its_day(past, at, who.name, policy, employee.dependents)
+  }
+}
+
 fn service(policy: Policy, career: Career, begun: [Tour], on: Date) -> Service {
   spec past = career.record().by(on.day_number())
 
@@ -434,6 +456,13 @@ spec fn is_for_a_posting_that_stood(due: Repayment, moves: [Event]) -> Bool {
       and moves[at + 1].on == due.on
       and (moves[at].on.day_number() < due.on.day_number()
         or moves[at + 1].change.value is :separation(_))
+  }
+}
+
+spec fn is_taken_away_after(at: Int, name: Name, past: [Event]) -> Bool {
+  any later, event in past {
+    at < later and (event.change.value is :evacuation(_) | :separation(_)
+      or (event.change.value is :departure(who) and who.name == name))
   }
 }
 
