@@ -28,6 +28,7 @@ cost winding down, so prompt paperwork can leave someone owing more than late pa
 16. I'm never shown on temporary duty that began before an evacuation.
 17. I never repay a move to a post that another posting replaced on the same day.
 18. No day is counted in two records under my name.
+19. A posting never silently undoes an arrival of the same day.
 
 ## Other rules
 Days
@@ -88,9 +89,10 @@ Refusals
 - An event is refused if it names an unlisted dependent, a city that has no grade on that day, or
   the city of the current post; if it ends something that isn't going on; or if a dependent arrives
   twice, or at an evacuated post. Names must match exactly, and unknown fields are refused.
-- A posting is also refused if its city was the employee's post on the day before, or else if there's
-  already a posting on its day, whoever wanted either and whatever events come between. A separation
-  on the day of a posting is accepted, and a resignation then makes a requested move's whole cost due.
+- A posting is also refused for the first of these that holds, whoever wanted it and whatever events
+  come between: its city was the employee's post on the day before; there's already a posting on its
+  day; or any arrival is listed above it on its day. A separation on the day of a posting is accepted,
+  and a resignation then makes a requested move's whole cost due.
 - An evacuation that has none of those faults is refused during temporary duty, even a second one.
 - A `home_trip` is refused for the first of these that holds: the employee is posted at home; the home
   city has no grade that day; the traveller is on a trip already; the traveller is the employee on

@@ -80,7 +80,8 @@ A posting is refused if its city is the employee's post, or was on the day befor
 and back on one day can't restart a tour. That's as far as the check goes: a return after a single
 day posted elsewhere is accepted, and begins a new tour with its full limit.
 
-A second posting on one day is refused too, so to correct a posting, edit it.
+A second posting on one day is refused too, so to correct a posting, edit it. So is a posting that
+has an arrival above it on the same day: list a family's arrivals below the posting that they join.
 
 **An evacuation is always of the post,** so one is refused during temporary duty. If the city of duty
 was evacuated, record a second `temporary_duty`. If the post was, end the duty, record the evacuation,
@@ -122,6 +123,8 @@ Days
 - Someone who's shown on temporary duty was sent to that city after every evacuation so far.
 - A dependent's days are just those from their arrival until their departure, an evacuation, a new
   posting or a separation, less any on a home trip, and they count at the post.
+- A posting never undoes an arrival of the same day. On that day the dependent is at the post or on a
+  trip from it, unless their departure, an evacuation or a separation follows.
 - Each of a person's days before a statement's date is in exactly one of its rows, with that day's
   city, reason, grade and weight. A day in the home city counts for 0.
 

@@ -35,6 +35,7 @@ pub type Problem =
   | separated
   | same_day_return
   | second_posting
+  | posting_after_arrival
   | conflict(Conflict)
   | unearned_trip(short_by: WeightedDays)
   | expired_extension
@@ -50,6 +51,7 @@ Problem is Shown {
       :separated => "the employee has already left the service"
       :same_day_return => "that city was the employee's post on the day before"
       :second_posting => "there's already a posting on that day"
+      :posting_after_arrival => "an arrival is listed above it on that day"
       :conflict(conflict) => conflict.message
       :unearned_trip(short_by) =>
         "the traveller has no trip left, and is {short_by} weighted days short"
@@ -192,10 +194,13 @@ fn Career.add(
   if is_same_day_return(event, @statuses) { fail Problem.same_day_return }
 
   if event.change.value is :posting(_) {
+    above = @events_on(day)
+
     // The first posting would be a tour of no days, whose whole cost could fall due.
-    if @events_on(day).any(above => above.change.value is :posting(_)) {
-      fail Problem.second_posting
-    }
+    if above.any(other => other.change.value is :posting(_)) { fail Problem.second_posting }
+
+    // The arrival would count for the old post, and end at once.
+    if above.any(other => other.change.value is :arrival(_)) { fail Problem.posting_after_arrival }
   }
 
   if event.change.value is :home_trip(who) {

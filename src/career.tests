@@ -222,3 +222,24 @@ test "a second posting is refused on the calendar's first day too" {
   employee = Employee { name: "Ana", events: [ordered(on, "London"), ordered(on, "Jakarta")] }
   expect Career(ancient, employee) fails :bad_event(2, _, :second_posting)
 }
+
+test "a posting below an arrival of its day is refused, but for any other fault first" {
+  on = "2024-01-01"
+  cleo = arrives(on, "Cleo")
+  (first, second, city, problem) = each(
+    (cleo, evacuated(on, "Singapore"), "London", Problem.posting_after_arrival),
+    (cleo, duty(on, "Singapore"), "Oslo", Problem.unknown_city("Oslo")),
+    (cleo, duty(on, "Singapore"), "Port Moresby", Problem.conflict(:same_city)),
+    (ordered(on, "Jakarta"), cleo, "Port Moresby", Problem.same_day_return),
+    (ordered(on, "Jakarta"), cleo, "London", Problem.second_posting),
+  )
+  expect refusal(after_years_abroad([first, second, requested(on, city)]))
+    == "event 5, on {on}: {problem}"
+}
+
+test "a departure or the end of a trip may be listed above a posting of its day" {
+  on = "2024-01-01"
+  above = each(departs(on, "Ben"), comes_back(on, "Ben"))
+  expect refusal(after_years_abroad([goes_home("2023-12-01", "Ben"), above, ordered(on, "London")]))
+    == "accepted"
+}

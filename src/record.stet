@@ -217,7 +217,7 @@ pub spec fn can_follow(event: Event, past: [Event], policy: Policy, dependents: 
   if past.last() is some(last) and day < last.on.day_number() { return false }
   fits_whereabouts(event, past, policy, dependents) and match event.change.value {
     :posting(to) => post_on(past, day - 1) != to.city and every above in past {
-      if above.on.day_number() == day { above.change.value is not :posting(_) }
+      if above.on.day_number() == day { above.change.value is not :posting(_) | :arrival(_) }
     }
     :home_trip(who) => has_earned(
       Record { policy, events: past },

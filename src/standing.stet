@@ -461,8 +461,9 @@ spec fn is_for_a_posting_that_stood(due: Repayment, moves: [Event]) -> Bool {
 
 spec fn is_taken_away_after(at: Int, name: Name, past: [Event]) -> Bool {
   any later, event in past {
-    at < later and (event.change.value is :evacuation(_) | :separation(_)
-      or (event.change.value is :departure(who) and who.name == name))
+    at < later
+      and (event.change.value is :evacuation(_) | :separation(_)
+        or (event.change.value is :departure(who) and who.name == name))
   }
 }
 

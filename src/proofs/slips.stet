@@ -66,11 +66,15 @@ proof fn arrival_outlasts_its_day(
   require every event in past { event.on.day_number() <= past[at].on.day_number() }
 
   claim if not is_taken_away_after(at, name, past) {
-    dependents.has(name) and record.has_moved_to_post(past, name) and record.post_after(past) is not none
+    dependents.has(name)
+      and record.has_moved_to_post(past, name)
+      and record.post_after(past) is not none
   }
 
   spec earlier = past[..past.size - 1]
   prove record.can_follow(past[earlier.size], earlier, policy, dependents)
   last_is_latest(past, policy, dependents)
-  if at < earlier.size { arrival_outlasts_its_day(earlier, at, name, policy, dependents) }
+  if at < earlier.size {
+    arrival_outlasts_its_day(earlier, at, name, policy, dependents)
+  }
 }
