@@ -215,6 +215,22 @@ table Slip    | before: Str               | after: Str                   | clue:
   null_family | `"events"`                | `"dependents":null,"events"` | "dependents"
 }
 
+// What another program gets from the library for a staff file: everyone's standing as a line of
+// JSON, or else the reasons for refusing it.
+fn ask_library(contents: Str, on: Text) -> CommandResult {
+  terms = samples.demo_policy()
+  var stdout = ""
+  {
+    for employee in json.decode<List<Employee>>(contents) {
+      stdout.add(json.encode(Standing(terms, employee, samples.date(on))) + "\n")
+    }
+  } catch problem {
+    return CommandResult { exit_code: 1, stderr: "postings: {problem}\n" }
+  }
+
+  CommandResult { stdout }
+}
+
 test "each history with any kind of fault has one line, and no other has" (slips: List<Slip?>)
     with scenarios {
   var histories = List<Text>(), faults = List<(Int, Slip)>()
@@ -229,8 +245,10 @@ test "each history with any kind of fault has one line, and no other has" (slips
   }
 
   with_demo(() => {
-    write_file("s", "[{histories.join(",")}]")
+    contents = "[{histories.join(",")}]"
+    write_file("s", contents)
     outcome = run_command("standing p s --on 2026-03-01 --json")
+    expect ask_library(contents, "2026-03-01") == outcome
     expect outcome.exit_code == if faults.is_empty() { 0 } else { 1 }
     expect outcome.stdout.lines().size == if faults.is_empty() { slips.size } else { 0 }
 
@@ -290,6 +308,7 @@ test "a file that isn't a list of named histories is refused" with scenarios {
     write_file("s", staff)
     expect run_command("standing p s --on 2026-03-01")
       == CommandResult { exit_code: 1, stderr: "postings: {why}\n" }
+    expect ask_library(staff, "2026-03-01").stderr == "postings: {why}\n"
   })
 }
 
@@ -1195,8 +1214,11 @@ fn fair_reasons(spells: [Spell]) -> List<Text> {
 }
 
 fn check_overlaps(spells: [Spell]) {
-  with_demo_policy(spells.map(spell => spell.employee()), () => {
+  employees = spells.map(spell => spell.employee())
+  with_demo_policy(employees, () => {
     outcome = run_command("standing p s --on 2025-01-06 --json")
+    expect ask_library(json.encode(employees), "2025-01-06") == outcome
+
     var lines = outcome.stderr.lines().reversed()
     expect outcome.exit_code == if lines.is_empty() { 0 } else { 1 }
     expect outcome.stdout.lines().size == if lines.is_empty() { spells.size } else { 0 }
