@@ -110,6 +110,7 @@ Refusals
 - If any history is refused, the command names the first fault in each, and reports on nobody.
   Its fields are read before its events are checked. Employees and events are numbered from 1, but
   a field's path, such as `[0].events[2].cost`, counts from 0.
+- The library's reader accepts just the staff files that the command does, with the same refusals.
 - A staff file is refused as a whole if it isn't a list in JSON, or has 1 GiB or more.
 - So that every total and date can be written, a weight is 1 to 1,000,000, a term is at most 1,200
   months, and an event's date and an extension's `until` come before the year 9900. Weights, credit

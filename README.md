@@ -31,8 +31,12 @@ unreadable file, and 3 if output was lost. If the reader of a pipe stops early, 
 ## The library
 
 `Standing(policy, employee, date)` and `Statement(policy, employee, date)` return what the two
-commands print. Get a policy from `Policy.from_json(bytes)` or `Policy(draft)`. None of them reads a
-file or a clock. Start from [demo/example.stet](demo/example.stet):
+commands print. Get a policy from `Policy.from_json(bytes)` or `Policy(draft)`, and the employees from
+`Staff.from_json(policy, bytes)`. That accepts just the staff files that the command does, and its
+failure's `reasons()` are the command's refusals. Don't read one with `json.decode`, which skips a
+misspelt field. An `Employee` that's built in code is checked by itself, and compared with no other.
+
+None of these reads a file or a clock. Start from [demo/example.stet](demo/example.stet):
 
     stet build demo/example.stet -o tmp/example && tmp/example
 
@@ -115,6 +119,8 @@ Refusals
 - A history is accepted exactly when its dependents and events keep the rules in NOTES.md. A refusal
   names the first dependent who's listed twice, or the first event that breaks a rule, with its
   number and date.
+- In a staff file that the command or `Staff.from_json` accepts, no day of service is in two records
+  of the same name. That a file with no overlap or other fault is accepted is only tested.
 
 Days
 - From the first posting to the day before any separation, each of the employee's days has exactly
@@ -174,11 +180,11 @@ memory.
 The proofs begin with a `Draft` and an `Employee`, and end with a `Standing` or a `Statement`. On
 either side, examples cover reading the JSON files, the printed reports, their JSON and the exit
 codes. They also cover the reason that's given for refusing an event or a policy, including how
-far short a traveller is. Generated staff files show that the command names every refused history,
-and then reports on nobody.
+far short a traveller is. Generated staff files show that the command and `Staff.from_json` give the
+same answers: they name every record that has a fault or an overlap, in order, and no other, and then
+report on nobody.
 
-Refusing an unknown or missing field is part of reading the JSON. A program that reads histories for
-the library should use `json.decode_strict`, since `json.decode` skips a misspelt field.
+Refusing an unknown or missing field is part of reading the JSON.
 
 A model that lives through a career a day at a time, and shares nothing with the claims, checks whole
 standings and statements on generated histories. Only tests show that a statement's rows are in date

@@ -1,6 +1,6 @@
 // Works out home leave, rotation dates and relocation costs for overseas staff. This is all that
-// another program can import: build a `Policy` and an `Employee`, and ask for a `Standing` or a
-// `Statement`.
+// another program can import: get a `Policy`, read a `Staff` or build an `Employee`, and ask for a
+// `Standing` or a `Statement`.
 
 pub module
 
@@ -13,6 +13,7 @@ import ./src/history
 import ./src/leave
 import ./src/policy
 import ./src/relocation
+import ./src/staff
 import ./src/standing
 import ./src/statement
 
@@ -22,7 +23,8 @@ pub type Draft = policy.Draft
 pub type Grade = policy.Grade
 pub type GradeTerms = policy.GradeTerms
 
-// An employee's history.
+// A staff file, and each employee's history.
+pub type Staff = staff.Staff
 pub type Employee = history.Employee
 pub type Event = history.Event
 pub type Change = history.Change
@@ -50,8 +52,11 @@ pub type Statement = statement.Statement
 pub type DependentStays = statement.DependentStays
 pub type Stay = statement.Stay
 
-// Why a policy or a history is refused.
+// Why a policy, a staff file or a history is refused.
 pub type PolicyProblem = policy.Problem
+pub type StaffProblem = staff.Problem
+pub type RefusedRecord = staff.RefusedRecord
+pub type Fault = staff.Fault
 pub type Refusal = career.Refusal
 pub type EventProblem = career.Problem
 pub type Conflict = assignment.Conflict

@@ -1,5 +1,4 @@
 // Uses the library as another program would.
-import json
 import time { Date }
 
 const policy_json: Str = embed "demo/policy.json"
@@ -9,8 +8,8 @@ const staff_json: Str = `[{"name":"Ana","events":[{"on":"2025-01-01","type":"pos
 // What Ana still has to repay on 2025-09-01, or why the file is refused.
 fn answer_for(contents: Str) -> Text {
   terms = Policy.from_json(policy_json)
-  employees = json.decode<List<Employee>>(contents) catch problem { return "{problem}" }
-  found = Standing(terms, employees[0], Date { year: 2025, month: 9, day: 1 })
+  everyone = Staff.from_json(terms, contents) catch problem { return "{problem}" }
+  found = Standing(terms, everyone.employees[0], Date { year: 2025, month: 9, day: 1 })
   if found.service is :serving(tour) { "{tour.repayable}" } else { "not serving" }
 }
 

@@ -3,7 +3,7 @@ part proofs/career
 
 import time { Date }
 import ./assignment { Assignment, Conflict, Member, Place }
-import ./calendar { Day, Period }
+import ./calendar { Day }
 import ./history { Change, Employee, Event }
 import ./leave { Balance }
 import ./policy { City, Name, Policy, WeightedDays }
@@ -106,21 +106,6 @@ pub fn Career.place_on(self, member: Member, day: Day) -> Place? {
   proof status_on(self, day)
   proof serving_on(self, day)
   (try @statuses.on(day)).place_of(member)
-}
-
-// The days from the first posting up to any separation.
-pub fn Career.service(self) -> Period {
-  // No period has the calendar's last day, so the day before stands for it.
-  claim every day: Day {
-    result.has(min(day, calendar.last_day - 1)) == @record().is_in_service(day)
-  }
-
-  first = @statuses.entries.first() else return Period.before(calendar.first_day)
-  last = @statuses.entries.last() else never
-  Period {
-    from: first.from,
-    until: if last.value is :separated { last.from } else { calendar.last_day },
-  }
 }
 
 pub fn Career.is_on_trip(self, member: Member, day: Day) -> Bool {

@@ -3,14 +3,14 @@ must not panic
 
 import cli
 import io
-import json { Json }
+import json
 import system
 import time { Date }
-import ./career { Career, Refusal }
+import ./career { Refusal }
 import ./history { Employee }
-import ./overlaps
-import ./policy { Name, Policy }
+import ./policy { Policy }
 import ./report
+import ./staff
 import ./standing { Standing }
 import ./statement { Statement }
 
@@ -38,53 +38,13 @@ fn read_file(file: cli.File) -> List<u8> {
   io.read(file.path()) catch e { fail Failure.unreadable("{e}") }
 }
 
-// Leaves each history to be read by itself, so that a fault in one can't hide one in another.
-const list_only = json.Options { max_depth: 1, keep_deeper_raw: true }
-
-data Named is Json { name: Name }
-
-// Says whose history is refused, by name too if that much of it can be read.
-fn identify(number: Int, written: json.Node) -> Text {
-  named = written.decode<Named>() catch _ { return "employee {number}" }
-  "employee {number}, {named.name}"
-}
-
-// Words every employee's answer, or else names every history that's refused. A report with people
-// missing could be taken for a whole one.
-fn report_staff(query: Query, describe: fn(Policy, Employee) -> Text fails Refusal) -> Text {
+// Words every employee's answer, or else names every record that's refused.
+fn report_staff(query: Query, describe: pure fn(Policy, Employee) -> Text fails Refusal) -> Text {
   policy_json = read_file(query.policy)
   staff_json = read_file(query.staff)
   terms = Policy.from_json(policy_json) catch e { fail Failure.refused(["policy: {e}"]) }
-  staff = json.parse_with(staff_json, list_only) catch e { fail Failure.refused(["staff: {e}"]) }
-  histories = staff.root().items() catch e { fail Failure.refused(["staff: {e}"]) }
-
-  var answers = List<Text>(), refusals = Map<Int, Text>(), spells = List<overlaps.Spell>()
-  for at, written in histories.list() {
-    {
-      employee = written.decode_strict<Employee>()
-      period = Career(terms, employee).service()
-      spells.push(overlaps.Spell { number: at + 1, name: employee.name, period })
-      answers.push(describe(terms, employee))
-    } catch failure {
-      why = match failure {
-        Refusal(refusal) => "{refusal}"
-        // The error's own text is for logs, and hides the name of an unknown field.
-        json.Error(e) => "\"{e.path}\": {e.reason}"
-      }
-
-      refusals[at + 1] = "{identify(at + 1, written)}: {why}"
-    }
-  }
-
-  overlapped = overlaps.find(spells)
-  for spell in spells {
-    above = overlapped.get(spell.number) else continue
-    refusals[spell.number] = "employee {spell.number}, {spell.name}: overlaps employee {above}, "
-      + "whose record has the same name and shares a day of service"
-  }
-
-  if not refusals.is_empty() {
-    fail Failure.refused(refusals.entry_list().sorted_by(line => line.key).map(line => line.value))
+  answers = staff.answer_each(terms, staff_json, describe) catch e {
+    fail Failure.refused(e.reasons())
   }
 
   answers.join(if query.as_json { "" } else { "\n" })

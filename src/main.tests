@@ -1,10 +1,12 @@
 // These tests run the real main on a simulated machine.
 import server/scenarios { CommandResult, run_command, write_file }
 import ./history { Event }
+import ./policy { Name }
 import ./samples {
   arrives, comes_back, departs, duty, evacuated, event, extended, goes_home, ordered, requested,
   resigns,
 }
+import ./staff { Staff }
 
 const demo_staff: Str = embed "../demo/staff.json"
 
@@ -219,16 +221,13 @@ table Slip    | before: Str               | after: Str                   | clue:
 // JSON, or else the reasons for refusing it.
 fn ask_library(contents: Str, on: Text) -> CommandResult {
   terms = samples.demo_policy()
-  var stdout = ""
-  {
-    for employee in json.decode<List<Employee>>(contents) {
-      stdout.add(json.encode(Standing(terms, employee, samples.date(on))) + "\n")
-    }
-  } catch problem {
-    return CommandResult { exit_code: 1, stderr: "postings: {problem}\n" }
+  everyone = Staff.from_json(terms, contents) catch problem {
+    stderr = problem.reasons().map(reason => "postings: {reason}\n").join("")
+    return CommandResult { exit_code: 1, stderr }
   }
 
-  CommandResult { stdout }
+  standings = everyone.employees.map(employee => Standing(terms, employee, samples.date(on)))
+  CommandResult { stdout: standings.map(found => json.encode(found) + "\n").join("") }
 }
 
 test "each history with any kind of fault has one line, and no other has" (slips: List<Slip?>)

@@ -1,0 +1,191 @@
+// Reads a staff file, for the command and for other programs alike.
+import json { Json }
+import ./calendar { Day, Period }
+import ./career { Career, Refusal }
+import ./history { Change, Employee, Event }
+import ./overlaps { Spell }
+import ./policy { Name, Policy }
+import ./record { Record }
+
+// The records of a staff file that was accepted, in the order listed.
+pub type Staff { pub readonly employees: List<Employee> }
+
+pub type Problem = not_a_list(json.Error) | refused_records(List<RefusedRecord>)
+
+// Records are numbered from 1. There's a name if that much of the record can be read.
+pub data RefusedRecord { number: Int, name: Name?, fault: Fault }
+
+pub type Fault = bad_field(json.Error) | bad_history(Refusal) | overlaps(number: Int)
+
+// A reason for each record that's refused, or one for the whole file.
+pub fn Problem.reasons(self) -> List<Text> {
+  match self {
+    :not_a_list(e) => ["staff: {e}"]
+    :refused_records(records) => records.map(refused => "{refused}")
+  }
+}
+
+Problem is Shown {
+  fn text(self) -> Text { @reasons().join("\n") }
+}
+
+RefusedRecord is Shown {
+  fn text(self) -> Text {
+    who = if @name is some(name) { "employee {@number}, {name}" } else { "employee {@number}" }
+    match @fault {
+      // The error's own text is for logs, and hides the name of an unknown field.
+      :bad_field(e) => "{who}: \"{e.path}\": {e.reason}"
+      :bad_history(refusal) => "{who}: {refusal}"
+      :overlaps(number) => "{who}: overlaps employee {number}, "
+        + "whose record has the same name and shares a day of service"
+    }
+  }
+}
+
+// Accepts just the files that the command does, and gives the same refusals.
+pub fn Staff.from_json(policy: Policy, source: [u8]) -> Staff fails Problem {
+  claim if succeeds {
+    every employee in result.employees { record.is_valid(policy, employee) }
+  }
+
+  claim if succeeds { count_no_day_twice(policy, result.employees) }
+
+  Staff { employees: answer_each(policy, source, checked) }
+}
+
+fn checked(policy: Policy, employee: Employee) -> Employee fails Refusal {
+  claim if succeeds {
+    record.is_valid(policy, employee) and identical(result, employee)
+  }
+
+  _ = Career(policy, employee)
+  employee
+}
+
+// Leaves each record to be read by itself, so that a fault in one can't hide one in another.
+const list_only = json.Options { max_depth: 1, keep_deeper_raw: true }
+
+// Returns everyone's answer, or else names every record that's refused. A list with people missing
+// could be taken for a whole one. It's `answer` that refuses a history which makes no sense, so the
+// command needn't go through each one twice, or hold them all.
+internal fn answer_each<T: Owned>(
+  policy: Policy,
+  source: [u8],
+  answer: pure fn(Policy, Employee) -> T fails Refusal,
+) -> List<T> fails Problem {
+  claim if succeeds {
+    any employees: List<Employee> {
+      count_no_day_twice(policy, employees)
+        and employees.size == result.size
+        and every at, employee in employees {
+          answer(policy, employee) returns given and identical(given, result[at])
+        }
+    }
+  }
+
+  document = json.parse_with(source, list_only) catch e { fail Problem.not_a_list(e) }
+  records = document.root().items() catch e { fail Problem.not_a_list(e) }
+
+  var answers = List<T>(), spells = List<Spell>(), refused = List<RefusedRecord>()
+  spec var employees: List<Employee> = []
+  for at, written in records.list() {
+    invariant are_spells_of(spells, employees, policy)
+    invariant every spell in spells { spell.number <= at }
+    invariant employees.size == answers.size and every done, employee in employees {
+      answer(policy, employee) returns given and identical(given, answers[done])
+    }
+
+    {
+      employee = written.decode_strict<Employee>()
+      answers.push(answer(policy, employee))
+      spec employees = employees + [employee]
+      spells.push(Spell { number: at + 1, name: employee.name, period: service_of(employee) })
+    } catch failure {
+      fault = match failure {
+        json.Error(e) => Fault.bad_field(e)
+        Refusal(refusal) => Fault.bad_history(refusal)
+      }
+
+      refused.push(RefusedRecord { number: at + 1, name: name_in(written), fault })
+    }
+  }
+
+  overlapped = overlaps.find(spells)
+  refused.append(spells.filter_map(spell => RefusedRecord {
+    number: spell.number,
+    name: spell.name,
+    fault: :overlaps(try overlapped.get(spell.number)),
+  }))
+
+  if not refused.is_empty() {
+    fail Problem.refused_records(refused.sorted_by(one => one.number))
+  }
+
+  prove count_no_day_twice(policy, employees)
+  answers
+}
+
+data Named is Json { name: Name }
+
+fn name_in(written: json.Node) -> Name? {
+  named = written.decode<Named>() catch _ { return none }
+  named.name
+}
+
+// The days from the first posting up to any separation.
+fn service_of(employee: Employee) -> Period {
+  claim every policy: Policy { is_service_in(result, Record(policy, employee)) }
+
+  // No event is dated near the calendar's last day, so that day can stand for never.
+  prove every event in employee.events { event.on.day_number() < calendar.last_day - 1 }
+  Period {
+    from: earliest(employee.events, change => change is :posting(_)),
+    until: earliest(employee.events, change => change is :separation(_)),
+  }
+}
+
+// The first day with such an event, or else the calendar's last day.
+fn earliest(events: [Event], is_wanted: pure fn(Change) -> Bool) -> Day {
+  claim every event in events {
+    if is_wanted(event.change.value) { result <= event.on.day_number() }
+  }
+
+  claim result == calendar.last_day or any event in events {
+    is_wanted(event.change.value) and result == event.on.day_number()
+  }
+
+  days = events.filter_map(event => {
+    if is_wanted(event.change.value) { some(event.on.day_number()) } else { none }
+  })
+
+  days.min() else calendar.last_day
+}
+
+// No period has the calendar's last day, so the day before stands for it.
+spec fn is_service_in(period: Period, recorded: Record) -> Bool {
+  opaque
+
+  every day: Day {
+    period.has(min(day, calendar.last_day - 1)) == recorded.is_in_service(day)
+  }
+}
+
+// No day is counted in two records under one name.
+spec fn count_no_day_twice(policy: Policy, employees: [Employee]) -> Bool {
+  every at, below in employees {
+    every earlier in 0..at {
+      employees[earlier].name != below.name or every day: Day {
+        not (Record(policy, employees[earlier]).is_in_service(day)
+          and Record(policy, below).is_in_service(day))
+      }
+    }
+  }
+}
+
+spec fn are_spells_of(spells: [Spell], employees: [Employee], policy: Policy) -> Bool {
+  spells.size == employees.size and every at, spell in spells {
+    spell.name == employees[at].name
+      and is_service_in(spell.period, Record(policy, employees[at]))
+      and every earlier in 0..at { spells[earlier].number < spell.number }
+  }
+}
