@@ -1,12 +1,5 @@
 # Notes
 
-## Open question
-Should a late extension bring back the cost of a move? A regrading can make a rotation fall due before
-the cost has wound down, which cancels the rest. An extension's date takes the old one's place
-"wherever the rotation date counts", but here that would raise what's repayable from nothing, against
-rule 5. So the cost stays cancelled. An extension that's dated on or before the due day does keep the
-cost winding down, so prompt paperwork can leave someone owing more than late paperwork would.
-
 ## Rules that must always hold
 1. Each day of my service belongs to exactly one post, at the grade that it had on that day.
 2. A move that my employer ordered never makes me repay anything.
@@ -29,6 +22,7 @@ cost winding down, so prompt paperwork can leave someone owing more than late pa
 17. I never repay a move to a post that another posting replaced on the same day.
 18. No day is counted in two records under my name.
 19. A posting never silently undoes an arrival of the same day.
+20. A late extension never brings back a cost of mine that was cancelled.
 
 ## Other rules
 Days
@@ -42,7 +36,9 @@ Days
   One who stays on at the old post earns nothing there, and their departure from it is refused.
 
 Home trips
-- Each person's time carries over from post to post, and never lapses.
+- Each person's time carries over from post to post, and never lapses. A rehired person's second record
+  starts with no trips, time or credit.
+- The policy's `home` has no dates, so changing it makes past days at the old one days abroad.
 - A `home_trip` spends one of the traveller's own trips, even if it ends on the day that it begins,
   and leaves their time toward the next alone. It counts as taken from the morning of its day.
 - The employee's days on a trip belong to the home city. An evacuee may go, and an evacuation may
@@ -63,6 +59,8 @@ Rotation and requests
 - An extension counts from the morning of its day, even for someone who's overdue. It's accepted even
   if it changes nothing. It moves nobody, and ends no temporary duty, evacuation or home trip. On a
   day with a posting, the order of the events decides which tour it's in.
+- An extension has no limit on its length, and a later one can't shorten it. One that's booked ahead
+  goes to whichever tour its day falls in.
 - Temporary duty has no limit of its own, even for someone who's posted at home.
 - Requests go by the credit on the day of the standing. A posting doesn't spend credit, and a
   recorded posting is accepted whatever the credit was.
@@ -73,7 +71,8 @@ Relocation costs
   tour's limit on its first day is shorter than the repayment term, the cost winds down over that.
   An extension doesn't lengthen that term.
 - The rest is cancelled for good on the first morning that rotation is due. An extension that's dated
-  on or before that day puts this off with the rotation. A later one doesn't bring the cost back.
+  on or before that day puts this off with the rotation. A later one doesn't bring the cost back, so
+  prompt paperwork can leave someone owing more than late paperwork would.
 - Resigning, or moving at one's own request, makes the rest due. An ordered posting or a dismissal
   cancels it for good. A requested move to the home city is repayable like any other.
 - An evacuation cancels the rest for good, from its day to the end of that tour. Every one counts,

@@ -3,7 +3,7 @@
 A library, with a small command that drives it. From a personnel team's policy and each employee's
 history, it works out the home trips that each family member has earned and taken, when the employee
 must rotate, which grades of post they may request next, and the relocation costs still repayable.
-[NOTES.md](NOTES.md) has the open questions and the finer rules.
+[NOTES.md](NOTES.md) has the finer rules.
 
 ## The command
 

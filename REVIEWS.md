@@ -1,5 +1,8 @@
 # Reviews
 
+The owner has since decided all 13 points below. The slips in 7, 9 and 10, and the overlap in 13, are
+now refused, and for 8 the library has a reader. The rest stand as built.
+
 ## 2027-01-08, at 2d29613 (after extensions)
 
 No bug was found.
