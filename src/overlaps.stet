@@ -21,19 +21,13 @@ pub fn find(spells: [Spell]) -> Map<Int, Int> {
 
     var served = namesakes.filter(spell => spell.period.days() > 0)
     served.sort_by(spell => spell.period.from)
+
+    // Any two of this name that overlap are among those that are swept.
     prove every spell in spells {
       if spell.name == name and spell.period.days() > 0 { served.has(spell) }
     }
 
-    spec before = found
-    among = sweep(served)
-    for below, above in among {
-      invariant every number: Int {
-        if before.has(number) or (among.has(number) and not _rest.has(number)) { found.has(number) }
-      }
-
-      found[below] = above
-    }
+    for below, above in sweep(served) { found[below] = above }
   }
 
   found
@@ -83,7 +77,6 @@ fn drop_ended(edit begun: Heap<Spell>, day: Day) {
   }
 
   while begun.peek() is some(highest) and highest.period.until <= day { begun.pop(is_above) }
-  proof heap_root_is_minimum(begun.items(), is_above)
 }
 
 fn is_above(one: Spell, other: Spell) -> Bool { one.number < other.number }

@@ -20,7 +20,6 @@ proof fn duty_follows_every_evacuation(past: [Event], policy: Policy, dependents
   claim if record.duty_after(past) is some(city) { was_sent_since_any_evacuation(past, city) }
 
   if past.last() is some(last) {
-    prove record.can_follow(last, past[..past.size - 1], policy, dependents)
     duty_follows_every_evacuation(past[..past.size - 1], policy, dependents)
   }
 }
@@ -37,7 +36,6 @@ proof fn postings_are_days_apart(past: [Event], policy: Policy, dependents: [Nam
   }
 
   if past.last() is some(last) {
-    prove record.can_follow(last, past[..past.size - 1], policy, dependents)
     last_is_latest(past, policy, dependents)
     postings_are_days_apart(past[..past.size - 1], policy, dependents)
   }
@@ -48,10 +46,7 @@ proof fn post_is_known(past: [Event], policy: Policy, dependents: [Name]) {
 
   claim if record.post_after(past) is some(post) { policy.city(post) is not none }
 
-  if past.last() is some(last) {
-    prove record.can_follow(last, past[..past.size - 1], policy, dependents)
-    post_is_known(past[..past.size - 1], policy, dependents)
-  }
+  if past.last() is some(last) { post_is_known(past[..past.size - 1], policy, dependents) }
 }
 
 proof fn arrival_outlasts_its_day(
@@ -72,7 +67,6 @@ proof fn arrival_outlasts_its_day(
   }
 
   spec earlier = past[..past.size - 1]
-  prove record.can_follow(past[earlier.size], earlier, policy, dependents)
   last_is_latest(past, policy, dependents)
   if at < earlier.size {
     arrival_outlasts_its_day(earlier, at, name, policy, dependents)
