@@ -43,7 +43,8 @@ fn report_staff(query: Query, describe: pure fn(Policy, Employee) -> Text fails 
   policy_json = read_file(query.policy)
   staff_json = read_file(query.staff)
   terms = Policy.from_json(policy_json) catch e { fail Failure.refused(["policy: {e}"]) }
-  answers = staff.answer_each(terms, staff_json, describe) catch e {
+  document = staff.parse(staff_json) catch e { fail Failure.refused(e.reasons()) }
+  answers = staff.answer_each(terms, document, describe) catch e {
     fail Failure.refused(e.reasons())
   }
 

@@ -50,7 +50,7 @@ pub fn Staff.from_json(policy: Policy, source: [u8]) -> Staff fails Problem {
 
   claim if succeeds { count_no_day_twice(policy, result.employees) }
 
-  Staff { employees: answer_each(policy, source, checked) }
+  Staff { employees: answer_each(policy, parse(source), checked) }
 }
 
 fn checked(policy: Policy, employee: Employee) -> Employee fails Refusal {
@@ -65,12 +65,17 @@ fn checked(policy: Policy, employee: Employee) -> Employee fails Refusal {
 // Leaves each record to be read by itself, so that a fault in one can't hide one in another.
 const list_only = json.Options { max_depth: 1, keep_deeper_raw: true }
 
+// This is a step of its own so that a large file's bytes can be freed before it's answered.
+internal fn parse(source: [u8]) -> json.Doc fails Problem {
+  json.parse_with(source, list_only) catch e { fail Problem.not_a_list(e) }
+}
+
 // Returns everyone's answer, or else names every record that's refused. A list with people missing
 // could be taken for a whole one. It's `answer` that refuses a history which makes no sense, so the
 // command needn't go through each one twice, or hold them all.
 internal fn answer_each<T: Owned>(
   policy: Policy,
-  source: [u8],
+  document: json.Doc,
   answer: pure fn(Policy, Employee) -> T fails Refusal,
 ) -> List<T> fails Problem {
   claim if succeeds {
@@ -83,7 +88,6 @@ internal fn answer_each<T: Owned>(
     }
   }
 
-  document = json.parse_with(source, list_only) catch e { fail Problem.not_a_list(e) }
   records = document.root().items() catch e { fail Problem.not_a_list(e) }
 
   var answers = List<T>(), spells = List<Spell>(), refused = List<RefusedRecord>()
