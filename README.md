@@ -106,8 +106,9 @@ one that was taken years ago. The command then reports on nobody until that's me
 
 ## What's proved
 
-These hold of what `Standing` and `Statement` return, for every policy, history and date. The claims
-read the history by [src/record.stet](src/record.stet), which says what each event means.
+These hold of what `Standing` and `Statement` return, for every policy, history and date, and one
+holds of a whole staff file. The claims read the history by [src/record.stet](src/record.stet), which
+says what each event means.
 
 A rule that compares two days or two histories takes the same policy for both. **Changing the policy
 or correcting a history can change past answers, even an amount that has already fallen due.**
@@ -177,14 +178,13 @@ memory.
 
 ## What's only tested
 
-The proofs begin with a `Draft` and an `Employee`, and end with a `Standing` or a `Statement`. On
-either side, examples cover reading the JSON files, the printed reports, their JSON and the exit
-codes. They also cover the reason that's given for refusing an event or a policy, including how
-far short a traveller is. Generated staff files show that the command and `Staff.from_json` give the
-same answers: they name every record that has a fault or an overlap, in order, and no other, and then
-report on nobody.
+The proofs begin with a `Draft` and each `Employee` that was read, and end with a `Standing` or a
+`Statement`. On either side, examples cover reading the JSON files, which includes refusing an unknown
+or missing field, and the printed reports, their JSON and the exit codes. They also cover the reason
+that's given for refusing an event or a policy, including how far short a traveller is.
 
-Refusing an unknown or missing field is part of reading the JSON.
+Generated staff files show that the command and `Staff.from_json` give the same answers: they name
+every record that has a fault or an overlap, in order, and no other, and then report on nobody.
 
 A model that lives through a career a day at a time, and shares nothing with the claims, checks whole
 standings and statements on generated histories. Only tests show that a statement's rows are in date
