@@ -218,7 +218,7 @@ test "a second posting on one day is refused, whoever wanted either, but a separ
 
 test "a second posting is refused on the calendar's first day too" {
   on = "0000-01-01"
-  ancient = Policy.from_json(samples.policy_json.replace("2015-01-01", on))
+  ancient = Policy.from_json(samples.demo_policy_json.replace("2015-01-01", on))
   employee = Employee { name: "Ana", events: [ordered(on, "London"), ordered(on, "Jakarta")] }
   expect Career(ancient, employee) fails :bad_event(2, _, :second_posting)
 }

@@ -3,20 +3,14 @@ import server/scenarios { CommandResult, run_command, write_file }
 import ./history { Event }
 import ./policy { Name }
 import ./samples {
-  arrives, comes_back, departs, duty, evacuated, event, extended, goes_home, ordered, requested,
-  resigns,
+  arrives, comes_back, demo_policy_json, demo_staff_json, departs, duty, evacuated, event, extended,
+  goes_home, ordered, requested, resigns, staff_json, steady_policy_json,
 }
 import ./staff { Staff }
 
-const demo_staff: Str = embed "../demo/staff.json"
-
-fn with_demo(scene: fn()) {
-  scenarios.run(
-    main,
-    autostart: false,
-    files: [("p", samples.policy_json), ("s", demo_staff)],
-    scene,
-  )
+// Runs `scene` on a machine that has the policy in the file p, and the staff in s.
+fn with_files(policy_file: Str, staff_file: Str, scene: fn()) {
+  scenarios.run(main, autostart: false, files: [("p", policy_file), ("s", staff_file)], scene)
 }
 
 test "the demo's standings" with scenarios {
@@ -39,7 +33,7 @@ test "the demo's standings" with scenarios {
     Home trips   0 left (0 earned, 0 taken), and 456.25 weighted days toward the next
 
     """
-  with_demo(() => {
+  with_files(demo_policy_json, demo_staff_json, () => {
     expect run_command("standing p s --on 2026-03-01") == CommandResult { stdout }
   })
 }
@@ -67,8 +61,7 @@ test "the standing of an evacuee who has left two posts early" with scenarios {
     Home trips       1 left (1 earned, 0 taken), and 311.25 weighted days toward the next
 
     """
-  with_demo(() => {
-    write_file("s", staff)
+  with_files(demo_policy_json, staff, () => {
     expect run_command("standing p s --on 2023-01-21") == CommandResult { stdout }
   })
 }
@@ -86,13 +79,13 @@ test "the demo's days, which another member's arrival doesn't split" with scenar
     Tom Reid  no days
 
     """
-  with_demo(() => {
+  with_files(demo_policy_json, demo_staff_json, () => {
     expect run_command("days p s --on 2025-01-01") == CommandResult { stdout }
   })
 }
 
 test "the demo's days away from the post say why" with scenarios {
-  with_demo(() => {
+  with_files(demo_policy_json, demo_staff_json, () => {
     rows = run_command("days p s --on 2026-03-01").stdout.lines()
     expect rows[3]
       == "Mere Tane  2025-03-01  2025-04-14  Port Moresby  temporary duty  D        45     90.00"
@@ -120,7 +113,7 @@ test "--json prints a line for each employee" with scenarios {
     + `"leave":{"weighted_days":456.25,"trips_earned":0,"trips_taken":0,"trips_left":0,`
     + `"toward_next_trip":456.25},`
     + `"dependents":[],"repayments":[{"on":"2026-01-01","post":"São Paulo","amount":6000.00}]}`
-  with_demo(() => {
+  with_files(demo_policy_json, demo_staff_json, () => {
     expect run_command("standing p s --on 2026-03-01 --json")
       == CommandResult { stdout: "{serving}\n{separated}\n" }
   })
@@ -136,8 +129,8 @@ test "the JSON before a first posting, and at home" with scenarios {
         + `"repayable":12000.00,"hardship_credit":0.00,"may_request":["C","D"]}`,
     ),
   )
-  with_demo(() => {
-    write_file("s", demo_staff.replace("São Paulo", "Wellington"))
+  staff = demo_staff_json.replace("São Paulo", "Wellington")
+  with_files(demo_policy_json, staff, () => {
     expect run_command("standing p s --on {on} --json").stdout.lines()[1]
       == `{"name":"Tom Reid","on":"`
         + on
@@ -171,8 +164,7 @@ test "the JSON of days" with scenarios {
     + `"city":"Jakarta","reason":"posting","grade":"B","weighted_days":5.00}]},`
     + `{"name":"Cleo","stays":[]}]}`
   dev = `{"name":"Dev","stays":[],"dependents":[]}`
-  with_demo(() => {
-    write_file("s", staff)
+  with_files(demo_policy_json, staff, () => {
     expect run_command("days p s --on 2025-01-07 --json")
       == CommandResult { stdout: "{ana}\n{dev}\n" }
   })
@@ -184,8 +176,8 @@ test "every refused history is named, and nothing is reported" with scenarios {
     postings: employee 2, Tom Reid: event 2, on 2016-01-01: it's dated before the event above it
 
     """
-  with_demo(() => {
-    write_file("s", demo_staff.replace("Jakarta", "Oslo").replace("2026-01-01", "2016-01-01"))
+  staff = demo_staff_json.replace("Jakarta", "Oslo").replace("2026-01-01", "2016-01-01")
+  with_files(demo_policy_json, staff, () => {
     expect run_command("standing p s --on 2026-03-01") == CommandResult { exit_code: 1, stderr }
   })
 }
@@ -196,8 +188,8 @@ test "a bad field in one history doesn't hide a fault in another" with scenarios
     postings: employee 2, Tom Reid: "[1].events[0].cost": must be at least 0
 
     """
-  with_demo(() => {
-    write_file("s", demo_staff.replace("Jakarta", "Oslo").replace("12000", "-1"))
+  staff = demo_staff_json.replace("Jakarta", "Oslo").replace("12000", "-1")
+  with_files(demo_policy_json, staff, () => {
     expect run_command("standing p s --on 2026-03-01") == CommandResult { exit_code: 1, stderr }
   })
 }
@@ -243,9 +235,8 @@ test "each history with any kind of fault has one line, and no other has" (slips
     }
   }
 
-  with_demo(() => {
-    contents = "[{histories.join(",")}]"
-    write_file("s", contents)
+  contents = "[{histories.join(",")}]"
+  with_files(demo_policy_json, contents, () => {
     outcome = run_command("standing p s --on 2026-03-01 --json")
     expect ask_library(contents, "2026-03-01") == outcome
     expect outcome.exit_code == if faults.is_empty() { 0 } else { 1 }
@@ -263,8 +254,8 @@ test "each history with any kind of fault has one line, and no other has" (slips
 test "one refused history holds back the good ones, in every report" with scenarios {
   command = "{each("standing", "days")} p s --on 2026-03-01{each("", " --json")}"
   stderr = "postings: employee 1, Mere Tane: Sam is listed twice as a dependent\n"
-  with_demo(() => {
-    write_file("s", demo_staff.replace(`["Sam", `, `["Sam", "Sam", `))
+  staff = demo_staff_json.replace(`["Sam", `, `["Sam", "Sam", `)
+  with_files(demo_policy_json, staff, () => {
     expect run_command(command) == CommandResult { exit_code: 1, stderr }
   })
 }
@@ -289,8 +280,8 @@ test "a move with no initiator, or with an unclear cost, is refused" with scenar
       `2, Tom Reid: "[1].events[0].cost": must have at most 2 digits after the point`,
     ),
   )
-  with_demo(() => {
-    write_file("s", demo_staff.replace(before, after))
+  staff = demo_staff_json.replace(before, after)
+  with_files(demo_policy_json, staff, () => {
     expect run_command("standing p s --on 2026-03-01")
       == CommandResult { exit_code: 1, stderr: "postings: employee {why}\n" }
   })
@@ -303,8 +294,7 @@ test "a file that isn't a list of named histories is refused" with scenarios {
     ("[1]", `employee 1: "[0]": must be an object`),
     (`[{"name":" ","events":[]}]`, `employee 1: "[0].name": can't be blank`),
   )
-  with_demo(() => {
-    write_file("s", staff)
+  with_files(demo_policy_json, staff, () => {
     expect run_command("standing p s --on 2026-03-01")
       == CommandResult { exit_code: 1, stderr: "postings: {why}\n" }
     expect ask_library(staff, "2026-03-01").stderr == "postings: {why}\n"
@@ -312,9 +302,9 @@ test "a file that isn't a list of named histories is refused" with scenarios {
 }
 
 test "a bad file or option" with scenarios {
-  with_demo(() => {
-    write_file("negative", demo_staff.replace("21000", "-1"))
-    write_file("homeless", samples.policy_json.replace(`"home": "Wellington"`, `"home": "Oslo"`))
+  with_files(demo_policy_json, demo_staff_json, () => {
+    write_file("negative", demo_staff_json.replace("21000", "-1"))
+    write_file("homeless", demo_policy_json.replace(`"home": "Wellington"`, `"home": "Oslo"`))
     expect run_command("standing p negative --on 2026-03-01") == CommandResult {
       exit_code: 1,
       stderr: "postings: employee 1, Mere Tane: \"[0].events[0].cost\": must be at least 0\n",
@@ -331,31 +321,6 @@ test "a bad file or option" with scenarios {
   })
 }
 
-// Unlike the demo's policy, this regrades no city, and grade B takes no credit.
-const steady_policy = """
-  \{
-    "home": "Wellington", "weighted_days_per_trip": 540, "repayment_months": 24, "credit_months": 60,
-    "grades": \{
-      "A": \{ "weight": 1, "tour_months": 48, "credit_to_request": 300 },
-      "B": \{ "weight": 1.25, "tour_months": 36 },
-      "D": \{ "weight": 2, "tour_months": 18 }
-    },
-    "cities": \{
-      "Wellington": \{ "2015-01-01": "A" }, "London": \{ "2015-01-01": "A" },
-      "Jakarta": \{ "2015-01-01": "B" }, "Port Moresby": \{ "2015-01-01": "D" }
-    }
-  }
-  """
-
-fn with_staff(staff: List<Employee>, scene: fn()) {
-  scenarios.run(
-    main,
-    autostart: false,
-    files: [("p", steady_policy), ("s", json.encode(staff))],
-    scene,
-  )
-}
-
 test "a posting away and back on one day is refused" with scenarios {
   events = [
     ordered("2025-01-01", "Port Moresby"),
@@ -365,7 +330,8 @@ test "a posting away and back on one day is refused" with scenarios {
   stderr = "postings: employee 1, Ana: event 3, on 2026-06-30: "
     + "that city was the employee's post on the day before\n"
   command = "{each("standing", "days")} p s --on 2026-08-01"
-  with_staff([Employee { name: "Ana", events }], () => {
+  staff = [Employee { name: "Ana", events }]
+  with_files(steady_policy_json, staff_json(staff), () => {
     expect run_command(command) == CommandResult { exit_code: 1, stderr }
   })
 }
@@ -384,7 +350,8 @@ test "a second posting is refused whatever comes between, and before its day com
     ordered("2026-06-30", "Port Moresby"),
   ]
   stderr = "postings: employee 1, Ana: event 4, on 2026-06-30: {why}\n"
-  with_staff([Employee { name: "Ana", dependents: ["Kai"], events }], () => {
+  staff = [Employee { name: "Ana", dependents: ["Kai"], events }]
+  with_files(steady_policy_json, staff_json(staff), () => {
     expect run_command("standing p s --on 2025-06-01") == CommandResult { exit_code: 1, stderr }
   })
 }
@@ -411,7 +378,7 @@ test "a return after a day elsewhere begins a tour, but other postings on one da
     """
   stderr = "postings: employee 2, Eru: event 3, on 2026-06-30: "
     + "there's already a posting on that day\n"
-  with_staff([ana, eru], () => {
+  with_files(steady_policy_json, staff_json([ana, eru]), () => {
     expect run_command("standing p s --on 2026-08-01") == CommandResult { exit_code: 1, stderr }
 
     write_file("s", "[{json.encode(ana)}]")
@@ -439,7 +406,7 @@ test "an evacuee who asks to leave owes only for the new move" with scenarios {
     Home trips       0 left (0 earned, 0 taken), and 68.75 weighted days toward the next
 
     """
-  with_staff([ben], () => {
+  with_files(steady_policy_json, staff_json([ben]), () => {
     expect run_command("standing p s --on 2025-10-01") == CommandResult { stdout }
   })
 }
@@ -470,7 +437,7 @@ test "going back to the post doesn't bring the cost back, even on the same day" 
     Home trips   0 left (0 earned, 0 taken), and 303.75 weighted days toward the next
 
     """
-  with_staff([ben, cara], () => {
+  with_files(steady_policy_json, staff_json([ben, cara]), () => {
     expect run_command("standing p s --on 2025-10-01") == CommandResult { stdout }
   })
 }
@@ -498,7 +465,7 @@ test "an evacuation cancels the cost from its own day, and no sooner" with scena
     Home trips       0 left (0 earned, 0 taken), and 38.75 weighted days toward the next
 
     """
-  with_staff([ben, cara], () => {
+  with_files(steady_policy_json, staff_json([ben, cara]), () => {
     expect run_command("standing p s --on 2025-02-01") == CommandResult { stdout }
   })
 }
@@ -529,7 +496,7 @@ test "on the day of a posting, the order decides which tour an evacuation is in"
     Home trips       0 left (0 earned, 0 taken), and 303.75 weighted days toward the next
 
     """
-  with_staff([ben, cara], () => {
+  with_files(steady_policy_json, staff_json([ben, cara]), () => {
     expect run_command("standing p s --on 2025-10-01") == CommandResult { stdout }
   })
 }
@@ -551,7 +518,7 @@ test "temporary duty and a family's departure cancel nothing" with scenarios {
       Kai (away)  0 left (0 earned, 0 taken), and 38.75 weighted days toward the next
 
     """
-  with_staff([ben], () => {
+  with_files(steady_policy_json, staff_json([ben]), () => {
     expect run_command("standing p s --on 2025-10-01") == CommandResult { stdout }
   })
 }
@@ -587,7 +554,7 @@ test "each person spends their own trips, and one that's only booked isn't taken
       Kit (at post)    1 left (1 earned, 0 taken), and 42.00 weighted days toward the next
 
     """
-  with_staff([travelling_family()], () => {
+  with_files(steady_policy_json, staff_json([travelling_family()]), () => {
     expect run_command("standing p s --on 2025-10-20") == CommandResult { stdout }
   })
 }
@@ -603,7 +570,7 @@ test "a trip is a row at home for the employee, and no row for a dependent" with
       Kit  2025-01-02  2025-11-30  Port Moresby  at post    D       333    666.00
 
     """
-  with_staff([travelling_family()], () => {
+  with_files(steady_policy_json, staff_json([travelling_family()]), () => {
     expect run_command("days p s --on 2025-12-01") == CommandResult { stdout }
   })
 }
@@ -624,7 +591,7 @@ test "the JSON on the first morning of a trip" with scenarios {
     + `"toward_next_trip":538.00}}],`
     + `"repayments":[]}`
     + "\n"
-  with_staff([travelling_family()], () => {
+  with_files(steady_policy_json, staff_json([travelling_family()]), () => {
     expect run_command("standing p s --on 2025-09-28 --json") == CommandResult { stdout }
   })
 }
@@ -665,7 +632,7 @@ test "an evacuation ends a dependent's trip, and waits for the employee's" with 
       Jo (away)      0 left (1 earned, 1 taken), and 6.00 weighted days toward the next
 
     """
-  with_staff([ben, cal], () => {
+  with_files(steady_policy_json, staff_json([ben, cal]), () => {
     expect run_command("standing p s --on 2025-11-01") == CommandResult { stdout }
   })
 }
@@ -678,7 +645,7 @@ test "a trip that an evacuation ended can't be ended again" with scenarios {
     comes_back("2025-10-21", "Jo"),
   ])
   stderr = "postings: employee 1, Ben: event 8, on 2025-10-21: the traveller isn't on a home trip\n"
-  with_staff([ben], () => {
+  with_files(steady_policy_json, staff_json([ben]), () => {
     expect run_command("standing p s --on 2025-11-01") == CommandResult { exit_code: 1, stderr }
   })
 }
@@ -731,7 +698,7 @@ test "a trip stays spent, whatever ends it and however soon" with scenarios {
     Home trips       0 left (1 earned, 1 taken), and 68.00 weighted days toward the next
 
     """
-  with_staff([dee, eru, fay], () => {
+  with_files(steady_policy_json, staff_json([dee, eru, fay]), () => {
     expect run_command("standing p s --on 2025-11-01") == CommandResult { stdout }
   })
 }
@@ -743,7 +710,8 @@ test "someone who's posted at home can't take a trip" with scenarios {
     goes_home("2026-01-01"),
   ]
   stderr = "postings: employee 1, Gus: event 3, on 2026-01-01: the employee is posted at home\n"
-  with_staff([Employee { name: "Gus", events }], () => {
+  staff = [Employee { name: "Gus", events }]
+  with_files(steady_policy_json, staff_json(staff), () => {
     expect run_command("standing p s --on 2026-02-01") == CommandResult { exit_code: 1, stderr }
   })
 }
@@ -759,7 +727,8 @@ test "a booked trip is checked against what's earned and spent by its own day" w
   stderr = "postings: employee 1, Ana: event 5, on 2026-07-04: "
     + "the traveller has no trip left, and is 2.00 weighted days short\n"
   command = "{each("standing", "days")} p s --on 2025-06-01"
-  with_staff([Employee { name: "Ana", dependents: ["Kit"], events }], () => {
+  staff = [Employee { name: "Ana", dependents: ["Kit"], events }]
+  with_files(steady_policy_json, staff_json(staff), () => {
     expect run_command(command) == CommandResult { exit_code: 1, stderr }
   })
 }
@@ -770,8 +739,8 @@ test "a trip with a blank name or a misspelled field is refused" with scenarios 
     (`"name": ""`, `"[0].events[12].name": can't be blank`),
     (`"names": "Sam"`, `"[0].events[12].names": isn't allowed here. Did you mean name?`),
   )
-  with_demo(() => {
-    write_file("s", demo_staff.replace(`"home_trip", "name": "Sam"`, `"home_trip", ` + field))
+  staff = demo_staff_json.replace(`"home_trip", "name": "Sam"`, `"home_trip", ` + field)
+  with_files(demo_policy_json, staff, () => {
     expect run_command("standing p s --on 2026-03-01")
       == CommandResult { exit_code: 1, stderr: "postings: employee 1, Mere Tane: {why}\n" }
   })
@@ -780,15 +749,6 @@ test "a trip with a blank name or a misspelled field is refused" with scenarios 
 test "a trip whose name is null is the employee's" {
   written = `{"name":"Ana","events":[{"on":"2026-01-01","type":"home_trip","name":null}]}`
   expect json.decode_strict<Employee>(written).events == [goes_home("2026-01-01")]
-}
-
-fn with_demo_policy(staff: List<Employee>, scene: fn()) {
-  scenarios.run(
-    main,
-    autostart: false,
-    files: [("p", samples.policy_json), ("s", json.encode(staff))],
-    scene,
-  )
 }
 
 // Without an extension, rotation is due on 2025-07-01.
@@ -824,7 +784,7 @@ test "an extension moves nobody, and splits no row of days" with scenarios {
       Sam  2024-01-01  2025-11-30  Port Moresby  at post         D       700   1400.00
 
     """
-  with_demo_policy([extended_while_away()], () => {
+  with_files(demo_policy_json, staff_json([extended_while_away()]), () => {
     expect run_command("days p s --on 2026-03-01") == CommandResult { stdout }
   })
 }
@@ -836,7 +796,8 @@ test "a posting at home can't be extended, even during duty abroad" with scenari
     extended("2025-05-01", "2026-07-01"),
   ]
   stderr = "postings: employee 1, At home: event 3, on 2025-05-01: the employee is posted at home\n"
-  with_demo_policy([Employee { name: "At home", events }], () => {
+  staff = [Employee { name: "At home", events }]
+  with_files(demo_policy_json, staff_json(staff), () => {
     expect run_command("standing p s --on 2026-03-01") == CommandResult { exit_code: 1, stderr }
   })
 }
@@ -846,7 +807,7 @@ test "an extension until its own day is refused before that day comes" with scen
   stderr = "postings: employee 1, Same day: event 2, on 2026-07-01: "
     + "an extension's until has to be after its own day\n"
   command = "{each("standing", "days")} p s --on 2026-03-01"
-  with_demo_policy([same_day], () => {
+  with_files(demo_policy_json, staff_json([same_day]), () => {
     expect run_command(command) == CommandResult { exit_code: 1, stderr }
   })
 }
@@ -855,8 +816,8 @@ test "an extension's until is required, and comes before the year 9900" with sce
   (field, why) = each(("", "is needed"), (`,"until":"9900-01-01"`, "must be before the year 9900"))
   too_far = sent_to_port_moresby("Too far", [extended("2025-05-01", "2026-07-01")])
   stderr = "postings: employee 1, Too far: \"[0].events[1].until\": {why}\n"
-  with_demo(() => {
-    write_file("s", "[{json.encode(too_far)}]".replace(`,"until":"2026-07-01"`, field))
+  staff = "[{json.encode(too_far)}]".replace(`,"until":"2026-07-01"`, field)
+  with_files(demo_policy_json, staff, () => {
     expect run_command("standing p s --on 2026-03-01") == CommandResult { exit_code: 1, stderr }
   })
 }
@@ -896,7 +857,7 @@ test "an extension counts from its own morning, even for someone who's overdue" 
     Home trips       2 left (2 earned, 0 taken), and 500.00 weighted days toward the next
 
     """
-  with_demo_policy(staff, () => {
+  with_files(demo_policy_json, staff_json(staff), () => {
     expect run_command("standing p s --on 2026-03-01") == CommandResult { stdout }
   })
 }
@@ -942,7 +903,7 @@ test "the furthest extension counts, and can run out too" with scenarios {
     Home trips       2 left (2 earned, 0 taken), and 500.00 weighted days toward the next
 
     """
-  with_demo_policy(staff, () => {
+  with_files(demo_policy_json, staff_json(staff), () => {
     expect run_command("standing p s --on 2026-03-01") == CommandResult { stdout }
   })
 }
@@ -976,7 +937,7 @@ test "an extension shortens no tour, and a regrading cuts no extension short" wi
     + `"hardship_credit":197.25,"may_request":["B","C","D"]},`
     + `"leave":{"weighted_days":743.25,"trips_earned":1,"trips_taken":0,"trips_left":1,`
     + `"toward_next_trip":203.25},"dependents":[],"repayments":[]}`
-  with_demo_policy(staff, () => {
+  with_files(demo_policy_json, staff_json(staff), () => {
     expect run_command("standing p s --on 2026-03-01 --json")
       == CommandResult { stdout: "{within}\n{past}\n{regraded}\n" }
   })
@@ -1021,7 +982,7 @@ test "an extension belongs to the tour that it's listed in, wherever the employe
       Sam (away)     2 left (2 earned, 0 taken), and 320.00 weighted days toward the next
 
     """
-  with_demo_policy(staff, () => {
+  with_files(demo_policy_json, staff_json(staff), () => {
     expect run_command("standing p s --on 2026-03-01") == CommandResult { stdout }
   })
 }
@@ -1040,7 +1001,7 @@ test "an evacuation during temporary duty is refused, with both ways to record i
   stderr = "postings: employee 1, Ana: event 4, on 2025-03-01: the employee is on temporary duty. "
     + "If the city of duty was evacuated, record a second temporary_duty. If the post was, "
     + "end the duty, record the evacuation, and begin the duty again if it goes on\n"
-  with_demo_policy([ana], () => {
+  with_files(demo_policy_json, staff_json([ana]), () => {
     expect run_command("standing p s --on 2025-09-01") == CommandResult { exit_code: 1, stderr }
   })
 }
@@ -1074,7 +1035,7 @@ test "leaving the city of duty cancels nothing, and an evacuation of the post do
       Sam (away)     0 left (0 earned, 0 taken), and 59.00 weighted days toward the next
 
     """
-  with_demo_policy([ana, ben], () => {
+  with_files(demo_policy_json, staff_json([ana, ben]), () => {
     expect run_command("standing p s --on 2025-09-01") == CommandResult { stdout }
   })
 }
@@ -1083,16 +1044,17 @@ test "a posting that corrects another on the same day is refused" with scenarios
   events = [requested("2025-01-01", "London", 9000), requested("2025-01-01", "Jakarta", 5000)]
   stderr = "postings: employee 1, Ana: event 2, on 2025-01-01: "
     + "there's already a posting on that day\n"
-  with_demo_policy([Employee { name: "Ana", events }], () => {
+  staff = [Employee { name: "Ana", events }]
+  with_files(demo_policy_json, staff_json(staff), () => {
     expect run_command("standing p s --on 2026-03-01") == CommandResult { exit_code: 1, stderr }
   })
 }
 
 test "a record that's pasted twice is refused" with scenarios {
-  [mere, tom] = json.decode_strict<List<Employee>>(demo_staff) else panic("the demo has two")
+  [mere, tom] = json.decode_strict<List<Employee>>(demo_staff_json) else panic("the demo has two")
   stderr = "postings: employee 3, Tom Reid: overlaps employee 1, "
     + "whose record has the same name and shares a day of service\n"
-  with_demo_policy([tom, mere, tom], () => {
+  with_files(demo_policy_json, staff_json([tom, mere, tom]), () => {
     expect run_command("standing p s --on 2026-03-01") == CommandResult { exit_code: 1, stderr }
   })
 }
@@ -1105,7 +1067,7 @@ test "a misdated rehire is refused before its day comes" with scenarios {
   rehired = Employee { name: "Ana", events: [ordered("2025-06-01", "London")] }
   stderr = "postings: employee 2, Ana: overlaps employee 1, "
     + "whose record has the same name and shares a day of service\n"
-  with_demo_policy([rehired, served_2025()], () => {
+  with_files(demo_policy_json, staff_json([rehired, served_2025()]), () => {
     expect run_command("days p s --on 2025-03-01") == CommandResult { exit_code: 1, stderr }
   })
 }
@@ -1167,7 +1129,7 @@ test "a rehire on the day of leaving, and other near misses, are accepted" with 
     Home trips   0 left (0 earned, 0 taken), and 0.00 weighted days toward the next
 
     """
-  with_demo_policy(staff, () => {
+  with_files(demo_policy_json, staff_json(staff), () => {
     expect run_command("standing p s --on 2026-03-01") == CommandResult { stdout }
   })
 }
@@ -1214,7 +1176,7 @@ fn fair_reasons(spells: [Spell]) -> List<Text> {
 
 fn check_overlaps(spells: [Spell]) {
   employees = spells.map(spell => spell.employee())
-  with_demo_policy(employees, () => {
+  with_files(demo_policy_json, staff_json(employees), () => {
     outcome = run_command("standing p s --on 2025-01-06 --json")
     expect ask_library(json.encode(employees), "2025-01-06") == outcome
 
@@ -1266,7 +1228,8 @@ test "a posting is refused if an arrival is listed above it on that day" with sc
   ]
   stderr = "postings: employee 1, Ana: event 3, on 2025-01-01: "
     + "an arrival is listed above it on that day\n"
-  with_demo_policy([Employee { name: "Ana", dependents: ["Sam"], events }], () => {
+  staff = [Employee { name: "Ana", dependents: ["Sam"], events }]
+  with_files(demo_policy_json, staff_json(staff), () => {
     expect run_command("standing p s --on 2026-03-01") == CommandResult { exit_code: 1, stderr }
   })
 }
@@ -1281,7 +1244,8 @@ test "a posting after an arrival is refused whatever comes between, even in adva
   ]
   stderr = "postings: employee 1, Ana: event 4, on 2025-01-01: "
     + "an arrival is listed above it on that day\n"
-  with_demo_policy([Employee { name: "Ana", dependents: ["Sam"], events }], () => {
+  staff = [Employee { name: "Ana", dependents: ["Sam"], events }]
+  with_files(demo_policy_json, staff_json(staff), () => {
     expect run_command("days p s --on 2024-12-01 --json") == CommandResult { exit_code: 1, stderr }
   })
 }

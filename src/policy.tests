@@ -21,7 +21,7 @@ test "a policy whose parts disagree is refused" {
   expect policy_with(`"home": "Wellington"`, `"home": "Oslo"`) fails Problem.unknown_home("Oslo")
   expect policy_with(`01": "D"`, `01": "E"`) fails Problem.unknown_grade("Port Moresby", "E")
 
-  var draft = json.decode_strict<Draft>(samples.policy_json)
+  var draft = json.decode_strict<Draft>(samples.demo_policy_json)
   for _, edit terms in draft.grades { terms.credit_to_request = 1 }
   expect Policy(draft) fails Problem.no_open_grade
 }

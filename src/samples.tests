@@ -1,4 +1,5 @@
 // What the tests share.
+import json
 import time { Date }
 import ./calendar { Day }
 import ./career { Career }
@@ -7,15 +8,34 @@ import ./history {
 }
 import ./policy { Name, Policy }
 
-pub const policy_json: Str = embed "../demo/policy.json"
+pub const demo_policy_json: Str = embed "../demo/policy.json"
+pub const demo_staff_json: Str = embed "../demo/staff.json"
 
-pub fn demo_policy() -> Policy { Policy.from_json(policy_json) }
+// Unlike the demo's policy, this regrades no city, and grade B takes no credit.
+pub const steady_policy_json = """
+  \{
+    "home": "Wellington", "weighted_days_per_trip": 540, "repayment_months": 24, "credit_months": 60,
+    "grades": \{
+      "A": \{ "weight": 1, "tour_months": 48, "credit_to_request": 300 },
+      "B": \{ "weight": 1.25, "tour_months": 36 },
+      "D": \{ "weight": 2, "tour_months": 18 }
+    },
+    "cities": \{
+      "Wellington": \{ "2015-01-01": "A" }, "London": \{ "2015-01-01": "A" },
+      "Jakarta": \{ "2015-01-01": "B" }, "Port Moresby": \{ "2015-01-01": "D" }
+    }
+  }
+  """
+
+pub fn staff_json(employees: List<Employee>) -> Text { json.encode(employees) }
+
+pub fn demo_policy() -> Policy { Policy.from_json(demo_policy_json) }
 
 // The demo's policy, with one piece of its text replaced.
 pub fn policy_with(before: Str, after: Str) -> Policy {
-  require policy_json.contains(before)
+  require demo_policy_json.contains(before)
 
-  Policy.from_json(policy_json.replace(before, after))
+  Policy.from_json(demo_policy_json.replace(before, after))
 }
 
 pub fn date(text: Text) -> Date { Date.parse(text) else panic("a test has a bad date") }
