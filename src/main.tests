@@ -356,15 +356,12 @@ test "a second posting is refused whatever comes between, and before its day com
   })
 }
 
-test "a return after a day elsewhere begins a tour, but other postings on one day don't"
-    with scenarios {
-  left: List<Event> = [ordered("2025-01-01", "Port Moresby"), ordered("2026-06-30", "London")]
-  ana = Employee { name: "Ana", events: left + [ordered("2026-07-01", "Port Moresby")] }
-  eru = Employee {
-    name: "Eru",
-    events: left + [ordered("2026-06-30", "Jakarta"), ordered("2026-06-30", "London")],
-  }
-
+test "a return after a day elsewhere begins a tour" with scenarios {
+  events = [
+    ordered("2025-01-01", "Port Moresby"),
+    ordered("2026-06-30", "London"),
+    ordered("2026-07-01", "Port Moresby"),
+  ]
   stdout = """
     Employee         Ana
     Standing on      2026-08-01
@@ -376,13 +373,24 @@ test "a return after a day elsewhere begins a tour, but other postings on one da
     Home trips       2 left (2 earned, 0 taken), and 73.00 weighted days toward the next
 
     """
+  staff = [Employee { name: "Ana", events }]
+  with_files(steady_policy_json, staff_json(staff), () => {
+    expect run_command("standing p s --on 2026-08-01") == CommandResult { stdout }
+  })
+}
+
+test "of three postings on one day, the second is the one that's refused" with scenarios {
+  left: List<Event> = [ordered("2025-01-01", "Port Moresby"), ordered("2026-06-30", "London")]
+  sound = Employee { name: "Ana", events: left + [ordered("2026-07-01", "Port Moresby")] }
+  eru = Employee {
+    name: "Eru",
+    events: left + [ordered("2026-06-30", "Jakarta"), ordered("2026-06-30", "London")],
+  }
+
   stderr = "postings: employee 2, Eru: event 3, on 2026-06-30: "
     + "there's already a posting on that day\n"
-  with_files(steady_policy_json, staff_json([ana, eru]), () => {
+  with_files(steady_policy_json, staff_json([sound, eru]), () => {
     expect run_command("standing p s --on 2026-08-01") == CommandResult { exit_code: 1, stderr }
-
-    write_file("s", "[{json.encode(ana)}]")
-    expect run_command("standing p s --on 2026-08-01") == CommandResult { stdout }
   })
 }
 
