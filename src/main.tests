@@ -9,209 +9,13 @@ import ./samples {
 import ./staff { Staff }
 
 // Runs `scene` on a machine that has the policy in the file p, and the staff in s.
-fn with_files(policy_file: Str, staff_file: Str, scene: fn()) {
+pub fn with_files(policy_file: Str, staff_file: Str, scene: fn()) {
   scenarios.run(main, autostart: false, files: [("p", policy_file), ("s", staff_file)], scene)
-}
-
-test "the demo's standings" with scenarios {
-  stdout = """
-    Employee           Mere Tane
-    Standing on        2026-03-01
-    Post               Jakarta, since 2024-09-01
-    Now in             Jakarta, grade C (at post)
-    Must rotate        2027-03-01 (365 days left)
-    May request        B, C, D (hardship credit 194.50)
-    Still repayable    0.00
-    Home trips         2 left (3 earned, 1 taken), and 42.50 weighted days toward the next
-      Sam (home trip)  1 left (2 earned, 1 taken), and 442.75 weighted days toward the next
-      Aroha (away)     0 left (0 earned, 0 taken), and 322.50 weighted days toward the next
-
-    Employee     Tom Reid
-    Standing on  2026-03-01
-    Post         none, has left the service
-    Fell due     6,000.00 on leaving São Paulo, 2026-01-01
-    Home trips   0 left (0 earned, 0 taken), and 456.25 weighted days toward the next
-
-    """
-  with_files(demo_policy_json, demo_staff_json, () => {
-    expect run_command("standing p s --on 2026-03-01") == CommandResult { stdout }
-  })
-}
-
-// Here the post isn't where the employee is, and the latest move has no cost written.
-test "the standing of an evacuee who has left two posts early" with scenarios {
-  staff = """
-    [\{ "name": "Ana", "events": [
-      \{ "on": "2021-01-01", "type": "posting", "city": "London", "initiator": "employee", "cost": 1000 },
-      \{ "on": "2022-01-01", "type": "posting", "city": "Jakarta", "initiator": "employee", "cost": 3000 },
-      \{ "on": "2023-01-01", "type": "posting", "city": "Port Moresby", "initiator": "employee" },
-      \{ "on": "2023-01-11", "type": "evacuation", "city": "Singapore" }
-    ] }]
-    """
-  stdout = """
-    Employee         Ana
-    Standing on      2023-01-21
-    Post             Port Moresby, since 2023-01-01
-    Now in           Singapore, grade A (evacuated)
-    Must rotate      2024-07-01 (527 days left)
-    May request      B, C, D (hardship credit 101.25)
-    Still repayable  0.00
-    Fell due         500.00 on leaving London, 2022-01-01
-    Fell due         1,500.00 on leaving Jakarta, 2023-01-01
-    Home trips       1 left (1 earned, 0 taken), and 311.25 weighted days toward the next
-
-    """
-  with_files(demo_policy_json, staff, () => {
-    expect run_command("standing p s --on 2023-01-21") == CommandResult { stdout }
-  })
-}
-
-test "the demo's days, which another member's arrival doesn't split" with scenarios {
-  stdout = """
-    Who        From        Through     City     Why      Grade  Days  Weighted
-    Mere Tane  2022-02-01  2024-08-31  London   at post  A       943    943.00
-    Mere Tane  2024-09-01  2024-12-31  Jakarta  at post  B       122    152.50
-      Sam      2022-02-01  2024-08-31  London   at post  A       943    943.00
-      Sam      2024-09-01  2024-12-31  Jakarta  at post  B       122    152.50
-      Aroha    2024-12-15  2024-12-31  Jakarta  at post  B        17     21.25
-
-    Who       From     Through  City  Why  Grade  Days  Weighted
-    Tom Reid  no days
-
-    """
-  with_files(demo_policy_json, demo_staff_json, () => {
-    expect run_command("days p s --on 2025-01-01") == CommandResult { stdout }
-  })
-}
-
-test "the demo's days away from the post say why" with scenarios {
-  with_files(demo_policy_json, demo_staff_json, () => {
-    rows = run_command("days p s --on 2026-03-01").stdout.lines()
-    expect rows[3]
-      == "Mere Tane  2025-03-01  2025-04-14  Port Moresby  temporary duty  D        45     90.00"
-    expect rows[6]
-      == "Mere Tane  2025-09-10  2025-10-31  Singapore     evacuated       A        52     52.00"
-  })
-}
-
-test "--json prints a line for each employee" with scenarios {
-  serving = `{"name":"Mere Tane","on":"2026-03-01",`
-    + `"service":{"status":"serving","post":"Jakarta","since":"2024-09-01",`
-    + `"whereabouts":{"city":"Jakarta","grade":"C","reason":"posting"},`
-    + `"rotation":{"due":"2027-03-01","days_left":365},"repayable":0.00,`
-    + `"hardship_credit":194.50,"may_request":["B","C","D"]},`
-    + `"leave":{"weighted_days":1662.50,"trips_earned":3,"trips_taken":1,"trips_left":2,`
-    + `"toward_next_trip":42.50},`
-    + `"dependents":[{"name":"Sam","is_at_post":false,"is_on_home_trip":true,`
-    + `"leave":{"weighted_days":1522.75,"trips_earned":2,"trips_taken":1,"trips_left":1,`
-    + `"toward_next_trip":442.75}},`
-    + `{"name":"Aroha","is_at_post":false,"is_on_home_trip":false,`
-    + `"leave":{"weighted_days":322.50,"trips_earned":0,"trips_taken":0,"trips_left":0,`
-    + `"toward_next_trip":322.50}}],`
-    + `"repayments":[]}`
-  separated = `{"name":"Tom Reid","on":"2026-03-01","service":{"status":"separated"},`
-    + `"leave":{"weighted_days":456.25,"trips_earned":0,"trips_taken":0,"trips_left":0,`
-    + `"toward_next_trip":456.25},`
-    + `"dependents":[],"repayments":[{"on":"2026-01-01","post":"São Paulo","amount":6000.00}]}`
-  with_files(demo_policy_json, demo_staff_json, () => {
-    expect run_command("standing p s --on 2026-03-01 --json")
-      == CommandResult { stdout: "{serving}\n{separated}\n" }
-  })
-}
-
-test "the JSON before a first posting, and at home" with scenarios {
-  (on, service) = each(
-    ("2024-12-31", `{"status":"not_yet_posted"}`),
-    (
-      "2025-01-01",
-      `{"status":"serving","post":"Wellington","since":"2025-01-01",`
-        + `"whereabouts":{"city":"Wellington","grade":"A","reason":"posting"},`
-        + `"repayable":12000.00,"hardship_credit":0.00,"may_request":["C","D"]}`,
-    ),
-  )
-  staff = demo_staff_json.replace("São Paulo", "Wellington")
-  with_files(demo_policy_json, staff, () => {
-    expect run_command("standing p s --on {on} --json").stdout.lines()[1]
-      == `{"name":"Tom Reid","on":"`
-        + on
-        + `","service":`
-        + service
-        + `,"leave":{"weighted_days":0.00,"trips_earned":0,"trips_taken":0,"trips_left":0,`
-        + `"toward_next_trip":0.00},`
-        + `"dependents":[],"repayments":[]}`
-  })
-}
-
-test "the JSON of days" with scenarios {
-  staff = """
-    [\{ "name": "Ana", "dependents": ["Ben", "Cleo"], "events": [
-      \{ "on": "2025-01-01", "type": "posting", "city": "Jakarta", "initiator": "employer" },
-      \{ "on": "2025-01-02", "type": "arrival", "name": "Ben" },
-      \{ "on": "2025-01-03", "type": "temporary_duty", "city": "Port Moresby" },
-      \{ "on": "2025-01-06", "type": "temporary_duty_end" },
-      \{ "on": "2025-01-06", "type": "evacuation", "city": "Wellington" }
-    ] }, \{ "name": "Dev", "events": [] }]
-    """
-  ana = `{"name":"Ana","stays":[`
-    + `{"first":"2025-01-01","last":"2025-01-02","days":2,`
-    + `"city":"Jakarta","reason":"posting","grade":"B","weighted_days":2.50},`
-    + `{"first":"2025-01-03","last":"2025-01-05","days":3,`
-    + `"city":"Port Moresby","reason":"temporary_duty","grade":"D","weighted_days":6.00},`
-    + `{"first":"2025-01-06","last":"2025-01-06","days":1,`
-    + `"city":"Wellington","reason":"evacuation","grade":"A","weighted_days":0.00}],`
-    + `"dependents":[{"name":"Ben","stays":[`
-    + `{"first":"2025-01-02","last":"2025-01-05","days":4,`
-    + `"city":"Jakarta","reason":"posting","grade":"B","weighted_days":5.00}]},`
-    + `{"name":"Cleo","stays":[]}]}`
-  dev = `{"name":"Dev","stays":[],"dependents":[]}`
-  with_files(demo_policy_json, staff, () => {
-    expect run_command("days p s --on 2025-01-07 --json")
-      == CommandResult { stdout: "{ana}\n{dev}\n" }
-  })
-}
-
-test "every refused history is named, and nothing is reported" with scenarios {
-  stderr = """
-    postings: employee 1, Mere Tane: event 3, on 2024-09-01: Oslo isn't among the policy's cities
-    postings: employee 2, Tom Reid: event 2, on 2016-01-01: it's dated before the event above it
-
-    """
-  staff = demo_staff_json.replace("Jakarta", "Oslo").replace("2026-01-01", "2016-01-01")
-  with_files(demo_policy_json, staff, () => {
-    expect run_command("standing p s --on 2026-03-01") == CommandResult { exit_code: 1, stderr }
-  })
-}
-
-test "a bad field in one history doesn't hide a fault in another" with scenarios {
-  stderr = """
-    postings: employee 1, Mere Tane: event 3, on 2024-09-01: Oslo isn't among the policy's cities
-    postings: employee 2, Tom Reid: "[1].events[0].cost": must be at least 0
-
-    """
-  staff = demo_staff_json.replace("Jakarta", "Oslo").replace("12000", "-1")
-  with_files(demo_policy_json, staff, () => {
-    expect run_command("standing p s --on 2026-03-01") == CommandResult { exit_code: 1, stderr }
-  })
-}
-
-const sound_history: Str = `{"name":"Ana","events":[{"on":"2025-01-01","type":"posting","city":"London","initiator":"employer"}]}`
-
-// Ways to spoil that history, and the part of it that the refusal has to point to.
-table Slip    | before: Str               | after: Str                   | clue: Str {
-  bad_city    | "London"                  | "Oslo"                       | "Oslo"
-  too_early   | "2025"                    | "2005"                       | "2005-01-01"
-  bad_date    | "01-01"                   | "02-30"                      | "events[0].on"
-  bad_type    | "posting"                 | "transfer"                   | "events[0].type"
-  bad_cost    | `"city"`                  | `"cost":-1,"city"`           | "events[0].cost"
-  missing     | `,"initiator":"employer"` | ""                           | "events[0].initiator"
-  unknown     | `"city"`                  | `"fare":1,"city"`            | "events[0].fare"
-  repeated    | `"city"`                  | `"city":"Oslo","city"`       | "events[0].city"
-  null_family | `"events"`                | `"dependents":null,"events"` | "dependents"
 }
 
 // What another program gets from the library for a staff file: everyone's standing as a line of
 // JSON, or else the reasons for refusing it.
-fn ask_library(contents: Str, on: Text) -> CommandResult {
+pub fn ask_library(contents: Str, on: Text) -> CommandResult {
   terms = samples.demo_policy()
   everyone = Staff.from_json(terms, contents) catch problem {
     stderr = problem.reasons().map(reason => "postings: {reason}\n").join("")
@@ -220,105 +24,6 @@ fn ask_library(contents: Str, on: Text) -> CommandResult {
 
   standings = everyone.employees.map(employee => Standing(terms, employee, samples.date(on)))
   CommandResult { stdout: standings.map(found => json.encode(found) + "\n").join("") }
-}
-
-test "each history with any kind of fault has one line, and no other has" (slips: List<Slip?>)
-    with scenarios {
-  var histories = List<Text>(), faults = List<(Int, Slip)>()
-  for at, drawn in slips {
-    history = sound_history.replace("Ana", "Ana {at + 1}")
-    if drawn is some(slip) {
-      histories.push(history.replace(slip.before, slip.after))
-      faults.push((at + 1, slip))
-    } else {
-      histories.push(history)
-    }
-  }
-
-  contents = "[{histories.join(",")}]"
-  with_files(demo_policy_json, contents, () => {
-    outcome = run_command("standing p s --on 2026-03-01 --json")
-    expect ask_library(contents, "2026-03-01") == outcome
-    expect outcome.exit_code == if faults.is_empty() { 0 } else { 1 }
-    expect outcome.stdout.lines().size == if faults.is_empty() { slips.size } else { 0 }
-
-    lines = outcome.stderr.lines()
-    expect lines.size == faults.size
-    for at, (number, slip) in faults {
-      expect lines[at].starts_with("postings: employee {number}, Ana {number}: ")
-      expect lines[at].contains(slip.clue)
-    }
-  })
-}
-
-test "one refused history holds back the good ones, in every report" with scenarios {
-  command = "{each("standing", "days")} p s --on 2026-03-01{each("", " --json")}"
-  stderr = "postings: employee 1, Mere Tane: Sam is listed twice as a dependent\n"
-  staff = demo_staff_json.replace(`["Sam", `, `["Sam", "Sam", `)
-  with_files(demo_policy_json, staff, () => {
-    expect run_command(command) == CommandResult { exit_code: 1, stderr }
-  })
-}
-
-// A default for any of these would decide who pays, or how much.
-test "a move with no initiator, or with an unclear cost, is refused" with scenarios {
-  (before, after, why) = each(
-    (`"initiator": "employer", `, "", `1, Mere Tane: "[0].events[0].initiator": is needed`),
-    (
-      `"separation", "initiator": "employee"`,
-      `"separation"`,
-      `2, Tom Reid: "[1].events[1].initiator": is needed`,
-    ),
-    (
-      `"cost": 12000`,
-      `"costs": 12000`,
-      `2, Tom Reid: "[1].events[0].costs": isn't allowed here. Did you mean cost?`,
-    ),
-    (
-      `"cost": 12000`,
-      `"cost": 12000.001`,
-      `2, Tom Reid: "[1].events[0].cost": must have at most 2 digits after the point`,
-    ),
-  )
-  staff = demo_staff_json.replace(before, after)
-  with_files(demo_policy_json, staff, () => {
-    expect run_command("standing p s --on 2026-03-01")
-      == CommandResult { exit_code: 1, stderr: "postings: employee {why}\n" }
-  })
-}
-
-test "a file that isn't a list of named histories is refused" with scenarios {
-  (staff, why) = each(
-    ("[", "staff: must be JSON, but ends too soon"),
-    (`{}`, "staff: must be a list"),
-    ("[1]", `employee 1: "[0]": must be an object`),
-    (`[{"name":" ","events":[]}]`, `employee 1: "[0].name": can't be blank`),
-  )
-  with_files(demo_policy_json, staff, () => {
-    expect run_command("standing p s --on 2026-03-01")
-      == CommandResult { exit_code: 1, stderr: "postings: {why}\n" }
-    expect ask_library(staff, "2026-03-01").stderr == "postings: {why}\n"
-  })
-}
-
-test "a bad file or option" with scenarios {
-  with_files(demo_policy_json, demo_staff_json, () => {
-    write_file("negative", demo_staff_json.replace("21000", "-1"))
-    write_file("homeless", demo_policy_json.replace(`"home": "Wellington"`, `"home": "Oslo"`))
-    expect run_command("standing p negative --on 2026-03-01") == CommandResult {
-      exit_code: 1,
-      stderr: "postings: employee 1, Mere Tane: \"[0].events[0].cost\": must be at least 0\n",
-    }
-
-    expect run_command("standing homeless s --on 2026-03-01") == CommandResult {
-      exit_code: 1,
-      stderr: "postings: policy: the home city, Oslo, isn't among the cities\n",
-    }
-
-    expect run_command("standing p x --on 2026-03-01")
-      == CommandResult { exit_code: 2, stderr: "postings: \"x\": no such file or folder\n" }
-    expect run_command("standing p s --on 2026-02-30").exit_code == 2
-  })
 }
 
 test "a posting away and back on one day is refused" with scenarios {
