@@ -2,13 +2,8 @@
 # One record with a long list of dependents mustn't hold up everyone's report.
 set -eu
 
-cat > policy.json <<'END'
-{
-  "home": "Home", "weighted_days_per_trip": 1, "repayment_months": 1, "credit_months": 1,
-  "grades": { "X": { "weight": 1, "tour_months": 1 } },
-  "cities": { "Home": {}, "Lima": { "0000-01-01": "X" } }
-}
-END
+. "$(dirname "$0")/policy.sh"
+write_policy
 
 # A dependent arrives in each of 1,500 years.
 awk 'BEGIN {

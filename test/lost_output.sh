@@ -7,12 +7,8 @@ if [ ! -w /dev/full ]; then
   exit 0
 fi
 
-cat > policy.json <<'END'
-{
-  "home": "Home", "weighted_days_per_trip": 1, "repayment_months": 1, "credit_months": 1,
-  "grades": { "X": { "weight": 1, "tour_months": 1 } }, "cities": { "Home": {} }
-}
-END
+. "$(dirname "$0")/policy.sh"
+write_policy
 echo '[{ "name": "Ana", "events": [] }]' > staff.json
 
 for command in standing days; do

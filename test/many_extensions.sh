@@ -2,13 +2,8 @@
 # An extension mustn't go over all the earlier ones again, or a long tour would stall the report.
 set -eu
 
-cat > policy.json <<'END'
-{
-  "home": "Home", "weighted_days_per_trip": 1, "repayment_months": 1, "credit_months": 1,
-  "grades": { "X": { "weight": 1, "tour_months": 1 } },
-  "cities": { "Home": {}, "Lima": { "0000-01-01": "X" } }
-}
-END
+. "$(dirname "$0")/policy.sh"
+write_policy
 
 # Three times in every month of 9,900 years, Ana's tour is extended to the end of that year.
 awk 'BEGIN {

@@ -2,13 +2,8 @@
 # A record mustn't be compared with each one above it, or one common name would stall the report.
 set -eu
 
-cat > policy.json <<'END'
-{
-  "home": "Home", "weighted_days_per_trip": 1, "repayment_months": 1, "credit_months": 1,
-  "grades": { "X": { "weight": 1, "tour_months": 1 } },
-  "cities": { "Home": {}, "Lima": { "0000-01-01": "X" } }
-}
-END
+. "$(dirname "$0")/policy.sh"
+write_policy
 
 # Ana is hired twice in every month of 9,900 years, latest first. If $1 is 1, she leaves a day later.
 staff() {

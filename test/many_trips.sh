@@ -2,13 +2,9 @@
 # Checking each trip mustn't add up the whole career again, or a long one would stall the report.
 set -eu
 
-cat > policy.json <<'END'
-{
-  "home": "Home", "weighted_days_per_trip": 1, "repayment_months": 1, "credit_months": 1,
-  "grades": { "X": { "weight": 1, "tour_months": 1 } },
-  "cities": { "Home": { "0000-01-01": "X" }, "Lima": { "0000-01-01": "X" } }
-}
-END
+. "$(dirname "$0")/policy.sh"
+home_grades='"0000-01-01": "X"'
+write_policy
 
 # In every month of 9,900 years, Ana serves one day, and spends the rest on the trip that it earned.
 awk 'BEGIN {

@@ -1,14 +1,10 @@
 #!/bin/sh
-# Runs the built program, $PROGRAM, on a large staff, and on the largest values that it accepts.
+# The largest weight, term and cost must give exact totals, for a large staff and the longest career.
 set -eu
 
-cat > policy.json <<'END'
-{
-  "home": "Home", "weighted_days_per_trip": 0.01, "repayment_months": 1200, "credit_months": 1200,
-  "grades": { "X": { "weight": 1000000, "tour_months": 1200 } },
-  "cities": { "Home": {}, "C0": { "0000-01-01": "X" }, "C1": { "0000-01-01": "X" } }
-}
-END
+. "$(dirname "$0")/policy.sh"
+days_per_trip=0.01 months=1200 weight=1000000
+write_policy
 
 # Prints $1 employees, who each ask to move on the first day of $2 years, from the year 0 on.
 staff() {
@@ -18,7 +14,8 @@ staff() {
       printf "%s{\"name\":\"E%d\",\"dependents\":[\"D\"],\"events\":[", person ? "," : "", person
       for (year = 0; year < years; year++) {
         on = sprintf("\"on\":\"%04d-01-01\"", year)
-        printf "%s{%s,\"type\":\"posting\",\"city\":\"C%d\",", year ? "," : "", on, year % 2
+        city = year % 2 ? "Suva" : "Lima"
+        printf "%s{%s,\"type\":\"posting\",\"city\":\"%s\",", year ? "," : "", on, city
         printf "\"initiator\":\"employee\",\"cost\":92233720368547758.07},"
         printf "{%s,\"type\":\"arrival\",\"name\":\"D\"}\n", on
       }
