@@ -32,10 +32,14 @@ pub fn staff_json(employees: List<Employee>) -> Text { json.encode(employees) }
 pub fn demo_policy() -> Policy { Policy.from_json(demo_policy_json) }
 
 // The demo's policy, with one piece of its text replaced.
-pub fn policy_with(before: Str, after: Str) -> Policy {
+pub fn policy_json_with(before: Str, after: Str) -> Text {
   require demo_policy_json.contains(before)
 
-  Policy.from_json(demo_policy_json.replace(before, after))
+  demo_policy_json.replace(before, after)
+}
+
+pub fn policy_with(before: Str, after: Str) -> Policy {
+  Policy.from_json(policy_json_with(before, after))
 }
 
 pub fn date(text: Text) -> Date { Date.parse(text) else panic("a test has a bad date") }

@@ -90,3 +90,17 @@ test "a rehire on the day of leaving, and other near misses, are accepted" with 
     expect run_command("standing p s --on 2026-03-01") == CommandResult { stdout }
   })
 }
+
+test "a record that's refused for an overlap is still compared with those below" with scenarios {
+  staff = [
+    Employee { name: "Ana", events: [ordered("2023-01-01", "London"), resigns("2024-01-01")] },
+    Employee { name: "Ana", events: [ordered("2023-12-31", "Jakarta"), resigns("2025-01-01")] },
+    Employee { name: "Ana", events: [ordered("2024-12-31", "Singapore")] },
+  ]
+  why = "whose record has the same name and shares a day of service"
+  stderr = "postings: employee 2, Ana: overlaps employee 1, {why}\n"
+    + "postings: employee 3, Ana: overlaps employee 2, {why}\n"
+  with_files(demo_policy_json, staff_json(staff), () => {
+    expect run_command("standing p s --on 2026-03-01") == CommandResult { exit_code: 1, stderr }
+  })
+}

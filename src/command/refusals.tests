@@ -1,7 +1,7 @@
 // How the command refuses a policy, a staff file or a record, and which ones it names.
 import server/scenarios { CommandResult, run_command, write_file }
 import ../main { ask_library, with_files }
-import ../samples { demo_policy_json, demo_staff_json }
+import ../samples { demo_policy_json, demo_staff_json, policy_json_with }
 
 test "every refused history is named, and nothing is reported" with scenarios {
   stderr = """
@@ -138,5 +138,22 @@ test "a bad file or option" with scenarios {
     expect run_command("standing p x --on 2026-03-01")
       == CommandResult { exit_code: 2, stderr: "postings: \"x\": no such file or folder\n" }
     expect run_command("standing p s --on 2026-02-30").exit_code == 2
+  })
+}
+
+test "a policy with an unknown grade is refused, even for a city where nobody serves"
+    with scenarios {
+  policy = policy_json_with(`"2025-07-01": "C"`, `"2025-07-01": "E"`)
+  stderr = "postings: policy: Jakarta has the grade E, which isn't among the grades\n"
+  with_files(policy, "[{sound_history}]", () => {
+    expect run_command("standing p s --on 2026-03-01") == CommandResult { exit_code: 1, stderr }
+  })
+}
+
+test "days names a staff file that's missing" with scenarios {
+  stderr = "postings: \"staff.json\": no such file or folder\n"
+  with_files(demo_policy_json, demo_staff_json, () => {
+    expect run_command("days p staff.json --on 2026-03-01")
+      == CommandResult { exit_code: 2, stderr }
   })
 }

@@ -1,7 +1,8 @@
 // What the two commands print, as text and as JSON.
 import server/scenarios { CommandResult, run_command }
+import ../history { Employee }
 import ../main { with_files }
-import ../samples { demo_policy_json, demo_staff_json }
+import ../samples { arrives, demo_policy_json, demo_staff_json, ordered, staff_json }
 
 test "the demo's standings" with scenarios {
   stdout = """
@@ -157,5 +158,39 @@ test "the JSON of days" with scenarios {
   with_files(demo_policy_json, staff, () => {
     expect run_command("days p s --on 2025-01-07 --json")
       == CommandResult { stdout: "{ana}\n{dev}\n" }
+  })
+}
+
+test "the JSON of days is cut at a regrading, and has no day for someone posted that morning"
+    with scenarios {
+  staff = [
+    Employee {
+      name: "Ana",
+      dependents: ["Sam", "Kit"],
+      events: [
+        ordered("2025-06-21", "Jakarta"),
+        arrives("2025-06-26", "Sam"),
+        ordered("2025-07-11", "Wellington"),
+      ],
+    },
+    Employee { name: "Ben", events: [ordered("2025-07-21", "London")] },
+  ]
+  ana = `{"name":"Ana","stays":[`
+    + `{"first":"2025-06-21","last":"2025-06-30","days":10,`
+    + `"city":"Jakarta","reason":"posting","grade":"B","weighted_days":12.50},`
+    + `{"first":"2025-07-01","last":"2025-07-10","days":10,`
+    + `"city":"Jakarta","reason":"posting","grade":"C","weighted_days":15.00},`
+    + `{"first":"2025-07-11","last":"2025-07-20","days":10,`
+    + `"city":"Wellington","reason":"posting","grade":"A","weighted_days":0.00}],`
+    + `"dependents":[{"name":"Sam","stays":[`
+    + `{"first":"2025-06-26","last":"2025-06-30","days":5,`
+    + `"city":"Jakarta","reason":"posting","grade":"B","weighted_days":6.25},`
+    + `{"first":"2025-07-01","last":"2025-07-10","days":10,`
+    + `"city":"Jakarta","reason":"posting","grade":"C","weighted_days":15.00}]},`
+    + `{"name":"Kit","stays":[]}]}`
+  ben = `{"name":"Ben","stays":[],"dependents":[]}`
+  with_files(demo_policy_json, staff_json(staff), () => {
+    expect run_command("days p s --on 2025-07-21 --json")
+      == CommandResult { stdout: "{ana}\n{ben}\n" }
   })
 }
