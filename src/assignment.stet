@@ -70,6 +70,13 @@ pub fn Assignment.is_on_trip(self, member: Member) -> Bool {
   }
 }
 
+// Begins afresh at another post, which ends everything that was going on at this one.
+pub fn Assignment.change_post(edit self, take post: Frozen<City>) {
+  // Taking this as a new tour would get around the limit on tours.
+  if post.name == @post.name { fail Conflict.same_city }
+  self = Assignment(post)
+}
+
 pub fn Assignment.start_duty(edit self, take city: Frozen<City>) {
   if city.name == @post.name { fail Conflict.same_city }
   @duty = city
@@ -126,6 +133,11 @@ pub fn Assignment.end_trip(edit self, traveller: Member) {
     :employee => @trip = none
     :dependent(name) => @travellers.swap_remove(name)
   }
+}
+
+// An extension moves nobody, but a tour at home has no limit to extend.
+pub fn Assignment.check_extension(self) {
+  if @post.is_home { fail Conflict.posted_at_home }
 }
 
 // Whether all of its cities have a grade from `day` on.

@@ -12,7 +12,8 @@ import ./timeline { Timeline }
 
 pub type Status = not_yet_posted | serving(Assignment) | separated
 
-// A history that has been checked against a policy.
+// A history that has been checked against a policy. Each event has one status, at the same index
+// and from the same day.
 pub type Career {
   pub readonly events: List<Event>,
   pub readonly statuses: Timeline<Status>,
@@ -153,6 +154,8 @@ fn replay(policy: Policy, dependents: Set<Name>, events: [Event]) -> Career {
   career
 }
 
+// The first check that fails gives the reason, so a user would notice a change in their order. The
+// date comes first, then whether the event can happen, and last whether a trip has been earned.
 fn Career.add(
   edit self,
   event: Event,
@@ -171,22 +174,9 @@ fn Career.add(
 
   day = event.on.day_number()
   if @statuses.changes_after(day) { fail Problem.out_of_order }
-  latest = @statuses.entries.last()?.value else Status.not_yet_posted
-  proof next_status(latest, event, @events, policy, dependents)
-  status = latest.after(event, policy, dependents)
 
-  proof post_before(@statuses, policy, @events, day)
-  if is_same_day_return(event, @statuses) { fail Problem.same_day_return }
-
-  if event.change.value is :posting(_) {
-    above = @events_on(day)
-
-    // The first posting would be a tour of no days, whose whole cost could fall due.
-    if above.any(other => other.change.value is :posting(_)) { fail Problem.second_posting }
-
-    // The arrival would count for the old post, and end at once.
-    if above.any(other => other.change.value is :arrival(_)) { fail Problem.posting_after_arrival }
-  }
+  proof next_status(self, event, policy, dependents)
+  status = @status_after(event, policy, dependents)
 
   if event.change.value is :home_trip(who) {
     traveller = who.member()
@@ -201,26 +191,14 @@ fn Career.add(
   @statuses.change(day, status)
 }
 
-fn Career.events_on(self, day: Day) -> [Event] {
-  proved require not @statuses.changes_after(day)
+// Where the event leaves the family. Every `Conflict` is left to `Assignment`.
+fn Career.status_after(self, event: Event, policy: Policy, dependents: Set<Name>) -> Status {
+  proved require not @statuses.changes_after(event.on.day_number())
 
-  @events[@statuses.entries.partition_point(entry => entry.from < day)..]
-}
-
-// A posting to the post of the day before would start its limit again, with no day spent elsewhere.
-fn is_same_day_return(event: Event, statuses: Timeline<Status>) -> Bool {
-  :posting(to) = event.change.value else return false
-  day_before = Day.of(event.on.day_number() - 1) else return false
-  statuses.on(day_before) is some(:serving(assignment)) and assignment.post.name == to.city
-}
-
-fn Status.after(take self, event: Event, policy: Policy, dependents: Set<Name>) -> Status {
-  claim if succeeds and (old self).is_graded_by(event.on.day_number()) {
-    result.is_graded_by(event.on.day_number())
-  }
+  claim if succeeds { result.is_graded_by(event.on.day_number()) }
 
   day = event.on.day_number()
-  var assignment = match take self {
+  var assignment = match @statuses.entries.last()?.value else Status.not_yet_posted {
     :serving(current) => current
     :separated => fail Problem.separated
     :not_yet_posted => {
@@ -229,20 +207,12 @@ fn Status.after(take self, event: Event, policy: Policy, dependents: Set<Name>) 
     }
   }
 
-  if event.change.value is :arrival(who) | :departure(who) and not dependents.has(who.name) {
-    fail Problem.unknown_dependent(who.name)
-  }
-
-  if event.change.value is :home_trip(who) | :home_trip_end(who)
-      and who.name is some(name)
-      and not dependents.has(name) {
+  if event.dependent() is some(name) and not dependents.has(name) {
     fail Problem.unknown_dependent(name)
   }
 
   match event.change.value {
-    // Taking this as a new tour would get around the limit on tours.
-    :posting(to) if to.city == assignment.post.name => fail Conflict.same_city
-    :posting(to) => assignment = Assignment(graded_city(policy, to.city, day))
+    :posting(to) => @repost(edit assignment, to.city, day, policy)
     :temporary_duty(to) => assignment.start_duty(graded_city(policy, to.city, day))
     :temporary_duty_end => assignment.end_duty()
     :evacuation(to) => assignment.evacuate(graded_city(policy, to.city, day))
@@ -253,12 +223,46 @@ fn Status.after(take self, event: Event, policy: Policy, dependents: Set<Name>) 
     :home_trip(who) => assignment.start_trip(who.member(), graded_city(policy, policy.home, day))
     :home_trip_end(who) => assignment.end_trip(who.member())
     :extension(extension) => {
-      if assignment.post.is_home { fail Conflict.posted_at_home }
+      assignment.check_extension()
       if extension.until.day_number() <= day { fail Problem.expired_extension }
     }
   }
 
   :serving(assignment)
+}
+
+// Posts a serving employee to `city`. These are all the checks that are a posting's own, in the
+// order of their reasons: its city, then a posting above it on its day, and then an arrival.
+fn Career.repost(self, edit assignment: Assignment, city: Name, day: Day, policy: Policy) {
+  assignment.change_post(graded_city(policy, city, day))
+
+  // The posting above would be a tour of no days, whose whole cost could fall due. And going away
+  // and back on one day would start a tour's limit again.
+  above = @events_since(day)
+  if above.any(other => other.change.value is :posting(_)) {
+    fail @second_posting_reason(city, day)
+  }
+
+  // The arrival would count for the old post, and end at once.
+  if above.any(other => other.change.value is :arrival(_)) { fail Problem.posting_after_arrival }
+}
+
+// A second posting on one day is always refused. This only chooses the words.
+fn Career.second_posting_reason(self, city: Name, day: Day) -> Problem {
+  is_return = Day.of(day - 1) is some(day_before)
+    and @statuses.on(day_before) is some(:serving(assignment))
+    and assignment.post.name == city
+  if is_return { :same_day_return } else { :second_posting }
+}
+
+// The events are in date order, so these are the last ones.
+fn Career.events_since(self, day: Day) -> [Event] {
+  claim every event in result { day <= event.on.day_number() and @events.has(event) }
+  claim every event in @events {
+    if day <= event.on.day_number() { result.has(event) }
+  }
+
+  @events[@events.partition_point(event => event.on.day_number() < day)..]
 }
 
 fn graded_city(policy: Policy, name: Name, day: Day) -> Frozen<City> {

@@ -54,6 +54,15 @@ pub fn Event.new(on: StartDate, take change: Change) -> Event {
   Event { on, change: format.Flat(change) }
 }
 
+// The dependent whom the event names, if any.
+internal fn Event.dependent(self) -> read Name? {
+  match @change.value {
+    :arrival(who) | :departure(who) => who.name
+    :home_trip(who) | :home_trip_end(who) => who.name
+    else => none
+  }
+}
+
 internal fn Event.is_trip_by(self, member: Member) -> Bool {
   @change.value is :home_trip(who) and who.member() == member
 }

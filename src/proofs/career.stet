@@ -38,26 +38,54 @@ spec fn follows_events(statuses: Timeline<Status>, policy: Policy, events: [Even
   }
 }
 
-proof fn next_status(
-  status: Status,
-  event: Event,
-  past: [Event],
-  policy: Policy,
-  dependents: Set<Name>,
-) {
+// What `record.can_follow` asks of a posting, besides that it fits where the family is.
+spec fn can_be_posted(past: [Event], day: Day, city: Name) -> Bool {
+  record.post_on(past, day - 1) != city and every above in past {
+    if above.on.day_number() == day { above.change.value is not :posting(_) | :arrival(_) }
+  }
+}
+
+proof fn next_status(career: Career, event: Event, policy: Policy, dependents: Set<Name>) {
+  spec past = career.events
+  spec day = event.on.day_number()
   spec fits = record.fits_whereabouts(event, past, policy, dependents.keys())
 
-  require status.follows(policy, past)
+  require identical(career.policy, policy) and not career.statuses.changes_after(day)
 
-  claim if status.after(event, policy, dependents) fails _ { not fits } by {
+  claim if event.change.value is :posting(to) {
+    (career.status_after(event, policy, dependents) returns _)
+      == (fits and can_be_posted(past, day, to.city))
+  } by {
+    only_a_posting_changes_the_post(past, day)
+  }
+
+  claim if event.change.value is not :posting(_)
+      and career.status_after(event, policy, dependents) fails _ {
+    not fits
+  } by {
     cases event.change.value
   }
 
-  claim if status.after(event, policy, dependents) returns next {
+  claim if career.status_after(event, policy, dependents) returns next {
     fits and next.follows(policy, past + [event])
   } by {
     cases event.change.value
   }
+
+  prove (career.statuses.entries.last()?.value else Status.not_yet_posted).follows(policy, past)
+}
+
+// So a return to the post of the day before is always a second posting, or to the current post.
+proof fn only_a_posting_changes_the_post(past: [Event], day: Day) {
+  require every event in past { event.on.day_number() <= day }
+
+  claim if record.post_after(past) is some(post) {
+    record.post_on(past, day - 1) == post or any event in past {
+      event.on.day_number() == day and event.change.value is :posting(_)
+    }
+  }
+
+  if past.size > 0 { only_a_posting_changes_the_post(past[..past.size - 1], day) }
 }
 
 proof fn same_names_allow_same_events(one: [Name], other: [Name], events: [Event], policy: Policy) {
@@ -92,18 +120,6 @@ proof fn status_on(career: Career, day: Day) {
   )
 
   past_is_a_prefix(career, day)
-}
-
-proof fn post_before(statuses: Timeline<Status>, policy: Policy, events: [Event], day: Day) {
-  require follows_events(statuses, policy, events)
-
-  claim if Day.of(day - 1) is some(eve) and statuses.on(eve) is some(:serving(assignment)) {
-    record.post_on(events, day - 1) == assignment.post.name
-  } else {
-    record.post_on(events, day - 1) is none
-  }
-
-  if Day.of(day - 1) is some(eve) { happened_first(events, eve, statuses.changes_by(eve)) }
 }
 
 proof fn serving_on(career: Career, day: Day) {
