@@ -2,7 +2,7 @@
 import format
 import json { Json }
 import ./assignment { Member }
-import ./calendar { Day, StartDate }
+import ./calendar { StartDate }
 import ./policy { Name }
 
 pub type Money = Decimal(2)
@@ -65,26 +65,4 @@ internal fn Event.dependent(self) -> read Name? {
 
 internal fn Event.is_trip_by(self, member: Member) -> Bool {
   @change.value is :home_trip(who) and who.member() == member
-}
-
-// An extension, with the day from which it counts.
-pub data Agreement { on: Day, until: Day }
-
-// A posting or a separation. These are the only events that begin or end a tour.
-pub data Move { on: StartDate, initiator: Initiator }
-
-internal fn Event.move(self) -> Move? {
-  claim every move: Move { (result == move) == @is_move(move) }
-
-  match @change.value {
-    :posting(posting) => Move { on: @on, initiator: posting.initiator }
-    :separation(separation) => Move { on: @on, initiator: separation.initiator }
-    else => none
-  }
-}
-
-internal spec fn Event.is_move(self, move: Move) -> Bool {
-  @on == move.on
-    and ((@change.value is :posting(posting) and posting.initiator == move.initiator)
-      or (@change.value is :separation(separation) and separation.initiator == move.initiator))
 }

@@ -2,9 +2,10 @@
 // claims: none of it runs, and it shares no rule with the code that folds the events.
 import ./assignment { Member, Place, Reason }
 import ./calendar { Day, Period }
-import ./history { Agreement, Employee, Event }
+import ./history { Employee, Event }
 import ./ledger
 import ./policy { Name, Policy }
+import ./tours { DatedExtension }
 
 pub spec data Record { policy: Policy, events: List<Event> }
 
@@ -32,12 +33,12 @@ pub spec fn has_evacuation_in(past: [Event], tour_index: Int) -> Bool {
 }
 
 // The extensions that are listed between a tour's posting and the next move.
-pub spec fn extensions_in(past: [Event], tour_index: Int) -> [Agreement] {
+pub spec fn extensions_in(past: [Event], tour_index: Int) -> [DatedExtension] {
   last = past.last() else return []
   earlier = past[..past.size - 1]
   if last.change.value is :extension(extension) and moves_in(earlier).size == tour_index + 1 {
-    agreed = Agreement { on: last.on.day_number(), until: extension.until.day_number() }
-    extensions_in(earlier, tour_index) + [agreed]
+    dated = DatedExtension { on: last.on.day_number(), until: extension.until.day_number() }
+    extensions_in(earlier, tour_index) + [dated]
   } else {
     extensions_in(earlier, tour_index)
   }

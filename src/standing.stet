@@ -6,14 +6,14 @@ import time { Date }
 import ./assignment { Member, Reason }
 import ./calendar { Day, DayCount, Months, Period }
 import ./career { Career, Refusal, past_is_a_prefix }
-import ./history { Agreement, Employee, Event, Money, Move }
+import ./history { Employee, Event, Money }
 import ./leave { Leave }
 import ./ledger
 import ./policy { Credit, Name, Policy }
 import ./record { Record }
 import ./relocation { Repayment }
 import ./requests
-import ./tours { Tour }
+import ./tours { DatedExtension, Move, Tour }
 
 pub data Standing {
   name: Name,
@@ -414,7 +414,7 @@ spec fn is_own_doing(due: Repayment, past: [Event]) -> Bool {
       and posting.initiator is :employee
       and posting.city == due.post
       and 0 < due.amount <= posting.cost
-      and moves[at + 1].is_move(Move { on: due.on, initiator: :employee })
+      and tours.is_move(moves[at + 1], Move { on: due.on, initiator: :employee })
       and not record.has_evacuation_in(past, at)
   }
 }

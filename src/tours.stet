@@ -1,18 +1,24 @@
 // A tour runs from a posting to the next posting, or to a separation.
 part proofs/tours
 
-import ./calendar { Day, Months, Period }
+import ./calendar { Day, Months, Period, StartDate }
 import ./career { Career, past_is_a_prefix, posting_begins_an_assignment }
-import ./history { Agreement, Cost, Event, Move }
+import ./history { Cost, Event, Initiator }
 import ./policy { City, Policy }
 import ./record
+
+// A posting or a separation. These are the only events that begin or end a tour.
+pub data Move { on: StartDate, initiator: Initiator }
+
+// An `Extension`, with the day from which it counts.
+pub data DatedExtension { on: Day, until: Day }
 
 pub type Tour {
   pub readonly post: Frozen<City>,
   pub readonly start: Move,
   pub readonly cost: Cost,
   pub readonly was_evacuated: Bool = false,
-  pub readonly extensions: List<Agreement> = [],
+  pub readonly extensions: List<DatedExtension> = [],
   pub readonly end: Move? = none,
 }
   where post.grades.has_begun(start.on.day_number())
@@ -36,8 +42,8 @@ pub fn begun_by(career: Career, today: Day) -> List<Tour> {
     }
 
     invariant if found.last() is some(last) {
-      every agreed in last.extensions {
-        at > 0 and agreed.on <= career.events[at - 1].on.day_number()
+      every extension in last.extensions {
+        at > 0 and extension.on <= career.events[at - 1].on.day_number()
       }
     }
 
@@ -51,11 +57,11 @@ pub fn begun_by(career: Career, today: Day) -> List<Tour> {
     }
 
     if event.change.value is :extension(extension) and edit found.last() is some(current) {
-      agreed = Agreement { on: event.on.day_number(), until: extension.until.day_number() }
-      current.extensions.push(agreed)
+      dated = DatedExtension { on: event.on.day_number(), until: extension.until.day_number() }
+      current.extensions.push(dated)
     }
 
-    move = event.move() else continue
+    move = move_in(event) else continue
     if edit found.last() is some(previous) { previous.end = move }
     if event.change.value is :posting(posting) {
       :serving(assignment) = career.statuses.entries[at].value else never
@@ -64,6 +70,16 @@ pub fn begun_by(career: Career, today: Day) -> List<Tour> {
   }
 
   found
+}
+
+fn move_in(event: Event) -> Move? {
+  claim every move: Move { (result == move) == is_move(event, move) }
+
+  match event.change.value {
+    :posting(posting) => Move { on: event.on, initiator: posting.initiator }
+    :separation(separation) => Move { on: event.on, initiator: separation.initiator }
+    else => none
+  }
 }
 
 // The tour's limit as it stood on its first day.
@@ -79,7 +95,7 @@ pub fn Tour.rotation_day(self) -> Day? {
   claim if result is some(due) { @falls_due_on(due) }
 
   var due = try @limit_day()
-  for agreed in @extensions { due = max(due, agreed.until) }
+  for extension in @extensions { due = max(due, extension.until) }
   due
 }
 
@@ -93,8 +109,8 @@ pub fn Tour.first_due_day(self) -> Day? {
   }
 
   var due = try @limit_day()
-  for agreed in @extensions {
-    if agreed.on <= due { due = max(due, agreed.until) }
+  for extension in @extensions {
+    if extension.on <= due { due = max(due, extension.until) }
   }
 
   due
@@ -141,15 +157,15 @@ pub spec fn Tour.falls_due_on(self, due: Day) -> Bool {
   opaque
 
   @has_reached_limit_by(due)
-    and (every agreed in @extensions { agreed.until <= due })
-    and (@reaches_limit_on(due) or any agreed in @extensions { agreed.until == due })
+    and (every extension in @extensions { extension.until <= due })
+    and (@reaches_limit_on(due) or any extension in @extensions { extension.until == due })
 }
 
 // Whether rotation was due on that morning, going by the extensions that there had been by then.
 pub spec fn Tour.was_due_on(self, day: Day) -> Bool {
   not @post.is_home
     and @has_reached_limit_by(day)
-    and every agreed in @extensions { not agreed.on <= day < agreed.until }
+    and every extension in @extensions { not extension.on <= day < extension.until }
 }
 
 pub spec fn Tour.was_ever_due_by(self, day: Day) -> Bool {
@@ -165,7 +181,7 @@ pub spec fn are_tours_of(tours: [Tour], policy: Policy, past: [Event]) -> Bool {
       and tour.was_evacuated == record.has_evacuation_in(past, at)
       and identical(tour.extensions, record.extensions_in(past, at))
       and if moves.get(at + 1) is some(next) {
-        tour.end is some(end) and next.is_move(end)
+        tour.end is some(end) and is_move(next, end)
       } else {
         tour.end is none
       }
@@ -173,7 +189,7 @@ pub spec fn are_tours_of(tours: [Tour], policy: Policy, past: [Event]) -> Bool {
 }
 
 pub spec fn Tour.is_begun_by(self, event: Event, policy: Policy) -> Bool {
-  event.is_move(@start)
+  is_move(event, @start)
     and event.change.value is :posting(posting)
     and posting.cost == @cost
     and identical(policy.city(posting.city), some(@post))
@@ -181,4 +197,10 @@ pub spec fn Tour.is_begun_by(self, event: Event, policy: Policy) -> Bool {
 
 pub spec fn Tour.differs_only_in_evacuation(self, other: Tour) -> Bool {
   identical(other, Tour { ..self, was_evacuated: other.was_evacuated })
+}
+
+pub spec fn is_move(event: Event, move: Move) -> Bool {
+  event.on == move.on
+    and ((event.change.value is :posting(posting) and posting.initiator == move.initiator)
+      or (event.change.value is :separation(separation) and separation.initiator == move.initiator))
 }

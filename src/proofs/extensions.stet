@@ -2,9 +2,9 @@
 part of standing
 
 // Whether `later` is `earlier` and then only extensions that are dated after `day`.
-spec fn adds_only_after(earlier: [Agreement], later: [Agreement], day: Day) -> Bool {
-  earlier.size <= later.size and every at, agreed in later {
-    if at < earlier.size { agreed == earlier[at] } else { day < agreed.on }
+spec fn adds_only_after(earlier: [DatedExtension], later: [DatedExtension], day: Day) -> Bool {
+  earlier.size <= later.size and every at, extension in later {
+    if at < earlier.size { extension == earlier[at] } else { day < extension.on }
   }
 }
 
@@ -45,12 +45,12 @@ proof fn extensions_stay(career: Career, day: Day, then: Day, tour_index: Int) {
   )
 }
 
-spec fn latest_extensions(past: [Event]) -> [Agreement] {
+spec fn latest_extensions(past: [Event]) -> [DatedExtension] {
   record.extensions_in(past, record.moves_in(past).size - 1)
 }
 
-spec fn are_among(fewer: [Agreement], more: [Agreement]) -> Bool {
-  every agreed in fewer { more.has(agreed) }
+spec fn are_among(fewer: [DatedExtension], more: [DatedExtension]) -> Bool {
+  every extension in fewer { more.has(extension) }
 }
 
 proof fn tour_falls_due_no_sooner(one: Tour, due: Day, other: Tour, other_due: Day) {
@@ -177,7 +177,7 @@ proof fn extension_lasts(past: [Event], at: Int) {
   claim record.post_after(past) == record.post_after(past[..at])
   claim if past[at].change.value is :extension(extension) {
     latest_extensions(past)
-      .has(Agreement { on: past[at].on.day_number(), until: extension.until.day_number() })
+      .has(DatedExtension { on: past[at].on.day_number(), until: extension.until.day_number() })
   }
 
   if at < past.size - 1 { extension_lasts(past[..past.size - 1], at) }
