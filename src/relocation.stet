@@ -17,14 +17,14 @@ pub fn repayable(tour: Tour, day: Day, repayment_months: Months) -> Money {
   claim if tour.start.initiator is :employer or tour.was_evacuated { result == 0 }
 
   // Someone who has to rotate never pays for leaving, even for a post that they requested.
-  claim if tour.rotation_day() is some(due) and due <= day { result == 0 }
+  claim if tour.due_day_with_all_extensions() is some(due) and due <= day { result == 0 }
 
   if tour.start.initiator is :employer or tour.was_evacuated { return 0 }
 
-  // Going by `rotation_day` would let a late extension bring back a cost that was cancelled.
-  if tour.first_due_day() is some(due) and due <= day { return 0 }
+  // Going by all of the extensions would let a late one bring back a cost that was cancelled.
+  if tour.due_day_with_timely_extensions() is some(due) and due <= day { return 0 }
 
-  months = min(repayment_months, tour.first_limit() else repayment_months)
+  months = min(repayment_months, tour.months_allowed_at_start() else repayment_months)
   end = calendar.term_end(tour.start.on, months)
   if day >= end { return 0 }
   share(tour.cost, end - day, end - tour.start.on.day_number())

@@ -81,7 +81,7 @@ test "an extension that comes by the due day keeps the cost winding down until t
 
 test "a late extension doesn't bring back a cost that the rotation cancelled" {
   tour = regraded_tour([extended("2025-07-02", "2025-09-01"), resigns("2025-08-01")])
-  expect tour.rotation_day() == day("2025-09-01")
+  expect tour.due_day_with_all_extensions() == day("2025-09-01")
   expect repayable(tour, day("2025-07-02"), 36) == 0
   expect repayment(tour, 36) is none
 }

@@ -47,7 +47,7 @@ Standing is Json
 Service is Json { tag = :member("status") }
 
 // The standing on the morning of `on`: its events have happened, and the day isn't served yet. It
-// fails with a `career.Refusal` if any of the history makes no sense, even a part after that day.
+// fails with a `Refusal` if any of the history makes no sense, even a part after that day.
 pub fn Standing.new(policy: Policy, employee: Employee, on: Date) -> Standing fails Refusal {
   spec recorded = Record(policy, employee)
 
@@ -324,7 +324,7 @@ fn current_tour(policy: Policy, career: Career, tour: Tour, on: Date) -> Current
     post: tour.post.name,
     since: tour.start.on,
     whereabouts: Whereabouts { city: place.city.name, grade: grade.name, reason: place.reason },
-    rotation: tour.rotation_day()
+    rotation: tour.due_day_with_all_extensions()
       .map(due => Rotation { due: Date.from_day_number(due), days_left: due - today }),
     repayable: relocation.repayable(tour, today, policy.repayment_months),
     hardship_credit: credit,

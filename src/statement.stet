@@ -27,7 +27,7 @@ pub data Stay {
 
 Statement is Json
 
-// Lists the days before `on`. It fails with a `career.Refusal` if the history makes no sense.
+// Lists the days before `on`. It fails with a `Refusal` if the history makes no sense.
 pub fn Statement.new(policy: Policy, employee: Employee, on: Date) -> Statement fails Refusal {
   spec recorded = Record(policy, employee)
 

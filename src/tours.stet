@@ -83,24 +83,26 @@ fn move_in(event: Event) -> Move? {
 }
 
 // The tour's limit as it stood on its first day.
-pub fn Tour.first_limit(self) -> Months? {
+pub fn Tour.months_allowed_at_start(self) -> Months? {
   if @post.is_home { return none }
   grade = @post.grades.on(@start.on.day_number()) else never
   grade.terms.tour_months
 }
 
-// The day that the post's grades give, or the furthest extension's if that's later.
-pub fn Tour.rotation_day(self) -> Day? {
+// The rotation date that a standing shows: the day that the post's grades give, or the furthest
+// extension's if that's later. A late extension moves it, so it mustn't decide what's owed.
+pub fn Tour.due_day_with_all_extensions(self) -> Day? {
   claim (result is none) == @post.is_home
   claim if result is some(due) { @falls_due_on(due) }
 
-  var due = try @limit_day()
+  var due = try @due_day_without_extensions()
   for extension in @extensions { due = max(due, extension.until) }
   due
 }
 
-// The first morning on which rotation was due. An extension that's dated later doesn't undo that.
-pub fn Tour.first_due_day(self) -> Day? {
+// The first morning on which rotation was due, which is when the move's cost is cancelled. An
+// extension that's dated after that morning doesn't count.
+pub fn Tour.due_day_with_timely_extensions(self) -> Day? {
   claim (result is none) == @post.is_home
   claim if result is some(due) {
     @was_due_on(due) and every day: Day {
@@ -108,7 +110,7 @@ pub fn Tour.first_due_day(self) -> Day? {
     }
   }
 
-  var due = try @limit_day()
+  var due = try @due_day_without_extensions()
   for extension in @extensions {
     if extension.on <= due { due = max(due, extension.until) }
   }
@@ -116,8 +118,9 @@ pub fn Tour.first_due_day(self) -> Day? {
   due
 }
 
-// The first day on which the tour has reached its limit. A tour at home has no limit.
-fn Tour.limit_day(self) -> Day? {
+// The first day on which the tour has reached the limit for its post's grade. A tour at home has no
+// limit.
+fn Tour.due_day_without_extensions(self) -> Day? {
   claim (result is none) == @post.is_home
   claim if result is some(limit) { @reaches_limit_on(limit) }
 

@@ -5,7 +5,7 @@ import ./samples {
 }
 
 fn first_rotation(career: Career) -> Text? {
-  "{Date.from_day_number(try begun_by(career, calendar.last_day)[0].rotation_day())}"
+  "{Date.from_day_number(try begun_by(career, calendar.last_day)[0].due_day_with_all_extensions())}"
 }
 
 test "a tour ends with the next move, once that has happened" {
