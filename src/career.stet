@@ -121,10 +121,7 @@ pub fn Status.place_of(self, member: Member) -> Place? {
 }
 
 fn replay(policy: Policy, dependents: Set<Name>, events: [Event]) -> Career {
-  claim succeeds == every at, event in events {
-    record.can_follow(event, events[..at], policy, dependents.keys())
-  }
-
+  claim succeeds == record.is_sound(events, policy, dependents.keys())
   claim if fails refusal {
     refusal is :bad_event(number, on, _)
       and is_first_bad_event(number, on, events, policy, dependents.keys())

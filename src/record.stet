@@ -1,5 +1,7 @@
 // What a history says about each day, read straight from its events. This is the language of the
 // claims: none of it runs, and it shares no rule with the code that folds the events.
+part proofs/record
+
 import ./assignment { Member, Place, Reason }
 import ./calendar { Day, Period }
 import ./history { Employee, Event }
@@ -204,9 +206,12 @@ spec fn has_stayed(past: [Event], name: Name) -> Bool {
 
 // Whether a history makes sense, and so has to be accepted.
 pub spec fn is_valid(policy: Policy, employee: Employee) -> Bool {
-  has_no_repeats(employee.dependents) and every at, event in employee.events {
-    can_follow(event, employee.events[..at], policy, employee.dependents)
-  }
+  has_no_repeats(employee.dependents) and is_sound(employee.events, policy, employee.dependents)
+}
+
+// Each event made sense when it came.
+pub spec fn is_sound(events: [Event], policy: Policy, dependents: [Name]) -> Bool {
+  every at, event in events { can_follow(event, events[..at], policy, dependents) }
 }
 
 pub spec fn has_no_repeats(names: [Name]) -> Bool {

@@ -39,12 +39,6 @@ fn share(cost: Cost, days_left: Int, days: Int) -> Money {
   cost.mul_div(days_left, days, :down) else never
 }
 
-pub proof fn staying_never_costs_more(tour: Tour, day: Day, later: Day, months: Months) {
-  require tour.start.on.day_number() <= day <= later
-
-  claim repayable(tour, later, months) <= repayable(tour, day, months)
-}
-
 // What the end of a tour made due, if anything.
 pub fn repayment(tour: Tour, repayment_months: Months) -> Repayment? {
   claim (result is not none) == (cents_due(tour, repayment_months) > 0)

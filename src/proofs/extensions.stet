@@ -183,16 +183,6 @@ proof fn extension_lasts(past: [Event], at: Int) {
   if at < past.size - 1 { extension_lasts(past[..past.size - 1], at) }
 }
 
-proof fn post_comes_from_last_move(past: [Event]) {
-  claim if record.post_after(past) is some(post) {
-    record.moves_in(past).last() is some(move)
-      and move.change.value is :posting(posting)
-      and posting.city == post
-  }
-
-  if past.size > 0 { post_comes_from_last_move(past[..past.size - 1]) }
-}
-
 proof fn current_tour_keeps_date(
   career: Career,
   dependents: [Name],
@@ -216,6 +206,6 @@ proof fn current_tour_keeps_date(
     past_is_a_prefix(career, on.day_number())
     extension_lasts(past, at)
     prove record.post_after(past) is some(post) and post != recorded.policy.home
-    post_comes_from_last_move(past)
+    record.last_move_gives_the_post(past)
   }
 }

@@ -1,21 +1,16 @@
 // Why a history that's accepted has none of the slips that would give wrong figures.
 part of standing
 
-// Each event made sense when it came.
-spec fn is_sound(past: [Event], policy: Policy, dependents: [Name]) -> Bool {
-  every at, event in past { record.can_follow(event, past[..at], policy, dependents) }
-}
-
 proof fn past_is_sound(policy: Policy, employee: Employee, career: Career, day: Day) {
   require record.is_valid(policy, employee) and identical(career.record(), Record(policy, employee))
 
-  claim is_sound(career.record().by(day), policy, employee.dependents)
+  claim record.is_sound(career.record().by(day), policy, employee.dependents)
 
   past_is_a_prefix(career, day)
 }
 
 proof fn duty_follows_every_evacuation(past: [Event], policy: Policy, dependents: [Name]) {
-  require is_sound(past, policy, dependents)
+  require record.is_sound(past, policy, dependents)
 
   claim if record.duty_after(past) is some(city) { was_sent_since_any_evacuation(past, city) }
 
@@ -27,7 +22,7 @@ proof fn duty_follows_every_evacuation(past: [Event], policy: Policy, dependents
 proof fn postings_are_days_apart(past: [Event], policy: Policy, dependents: [Name]) {
   spec moves = record.moves_in(past)
 
-  require is_sound(past, policy, dependents)
+  require record.is_sound(past, policy, dependents)
 
   claim every at in 0..moves.size - 1 {
     if moves[at].change.value is :posting(_) and moves[at + 1].change.value is :posting(_) {
@@ -36,13 +31,13 @@ proof fn postings_are_days_apart(past: [Event], policy: Policy, dependents: [Nam
   }
 
   if past.last() is some(last) {
-    last_is_latest(past, policy, dependents)
+    record.last_is_latest(past, policy, dependents)
     postings_are_days_apart(past[..past.size - 1], policy, dependents)
   }
 }
 
 proof fn post_is_known(past: [Event], policy: Policy, dependents: [Name]) {
-  require is_sound(past, policy, dependents)
+  require record.is_sound(past, policy, dependents)
 
   claim if record.post_after(past) is some(post) { policy.city(post) is not none }
 
@@ -56,7 +51,7 @@ proof fn arrival_outlasts_its_day(
   policy: Policy,
   dependents: [Name],
 ) {
-  require is_sound(past, policy, dependents) and 0 <= at < past.size
+  require record.is_sound(past, policy, dependents) and 0 <= at < past.size
   require past[at].change.value is :arrival(who) and who.name == name
   require every event in past { event.on.day_number() <= past[at].on.day_number() }
 
@@ -67,7 +62,7 @@ proof fn arrival_outlasts_its_day(
   }
 
   spec earlier = past[..past.size - 1]
-  last_is_latest(past, policy, dependents)
+  record.last_is_latest(past, policy, dependents)
   if at < earlier.size {
     arrival_outlasts_its_day(earlier, at, name, policy, dependents)
   }

@@ -14,21 +14,11 @@ proof fn last_move_decides(career: Career, today: Day) {
   past_is_a_prefix(career, today)
 }
 
-proof fn last_move_gives_the_post(past: [Event]) {
-  claim if record.moves_in(past).last() is some(move) and move.change.value is :posting(posting) {
-    record.post_after(past) == posting.city
-  }
-
-  if past.size > 0 { last_move_gives_the_post(past[..past.size - 1]) }
-}
-
 proof fn same_post_means_no_move(recorded: Record, dependents: [Name], day: Day, next: Day) {
   spec events = recorded.events
 
   require next == day + 1
-  require every at, event in events {
-    record.can_follow(event, events[..at], recorded.policy, dependents)
-  }
+  require record.is_sound(events, recorded.policy, dependents)
 
   decreases events.size
 
@@ -39,7 +29,7 @@ proof fn same_post_means_no_move(recorded: Record, dependents: [Name], day: Day,
   if events.last() is some(last) {
     spec earlier = Record { ..recorded, events: events[..events.size - 1] }
     same_post_means_no_move(earlier, dependents, day, next)
-    last_is_latest(events, recorded.policy, dependents)
+    record.last_is_latest(events, recorded.policy, dependents)
     prove record.can_follow(last, earlier.events, recorded.policy, dependents)
     if last.on.day_number() <= day {
       prove identical(recorded.by(next), recorded.by(day))
@@ -51,18 +41,6 @@ proof fn same_post_means_no_move(recorded: Record, dependents: [Name], day: Day,
         prove identical(recorded.by(next), earlier.by(next))
       }
     }
-  }
-}
-
-proof fn last_is_latest(events: [Event], policy: Policy, dependents: [Name]) {
-  require every at, event in events { record.can_follow(event, events[..at], policy, dependents) }
-
-  claim if events.last() is some(last) {
-    every event in events { event.on.day_number() <= last.on.day_number() }
-  }
-
-  if events.size > 0 {
-    last_is_latest(events[..events.size - 1], policy, dependents)
   }
 }
 
@@ -91,8 +69,8 @@ proof fn same_post_means_same_terms(
   same_post_means_no_move(recorded, employee.dependents, on.day_number(), next.day_number())
 
   // On both days, the post that's shown is the one that the rule for refusals looks at.
-  last_move_gives_the_post(recorded.by(on.day_number()))
-  last_move_gives_the_post(recorded.by(next.day_number()))
+  record.last_move_gives_the_post(recorded.by(on.day_number()))
+  record.last_move_gives_the_post(recorded.by(next.day_number()))
   prove record.post_on(recorded.events, on.day_number()) == earlier.post
   prove record.post_on(recorded.events, next.day_number()) == later.post
 

@@ -16,12 +16,6 @@ proof fn one_more_event(events: [Event], at: Int) {
     },
   )
 
-  claim every tour_index: Int {
-    record.has_evacuation_in(events[..at + 1], tour_index)
-      == (record.has_evacuation_in(events[..at], tour_index)
-        or (events[at].change.value is :evacuation(_) and tour_index == earlier.size - 1))
-  }
-
   claim not record.has_evacuation_in(events[..at], earlier.size)
 }
 

@@ -30,12 +30,6 @@ proof fn past_without_trips(recorded: Record, traveller: Member, day: Day) {
   }
 }
 
-proof fn evacuation_after(past: [Event], event: Event, tour_index: Int) {
-  claim record.has_evacuation_in(past + [event], tour_index)
-    == (record.has_evacuation_in(past, tour_index)
-      or (event.change.value is :evacuation(_) and tour_index == record.moves_in(past).size - 1))
-}
-
 proof fn tour_without_trips(past: [Event], traveller: Member, tour_index: Int) {
   spec rest = record.without_trips_of(traveller, past)
 
@@ -48,8 +42,8 @@ proof fn tour_without_trips(past: [Event], traveller: Member, tour_index: Int) {
     tour_without_trips(earlier, traveller, tour_index)
 
     // The last event falls in the same tour, with the trips or without them.
-    evacuation_after(earlier, last, tour_index)
-    evacuation_after(record.without_trips_of(traveller, earlier), last, tour_index)
+    record.evacuation_after(earlier, last)
+    record.evacuation_after(record.without_trips_of(traveller, earlier), last)
   }
 }
 
