@@ -1,5 +1,6 @@
 // Where an employee stands on a given day.
-part proofs/extensions, proofs/slips, proofs/standing, proofs/trips
+part proofs/costs, proofs/extensions, proofs/rotation, proofs/standing, proofs/trips
+part proofs/whereabouts
 
 import json { Json }
 import time { Date }

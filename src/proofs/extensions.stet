@@ -1,4 +1,4 @@
-// How a tour's extensions grow with its history, and why more of them never bring rotation forward.
+// How a tour's extensions grow with its history.
 part of standing
 
 // Whether `later` is `earlier` and then only extensions that are dated after `day`.
@@ -51,78 +51,6 @@ spec fn latest_extensions(past: [Event]) -> [DatedExtension] {
 
 spec fn are_among(fewer: [DatedExtension], more: [DatedExtension]) -> Bool {
   every extension in fewer { more.has(extension) }
-}
-
-proof fn tour_falls_due_no_sooner(one: Tour, due: Day, other: Tour, other_due: Day) {
-  require identical(one.post, other.post) and one.start == other.start
-  require are_among(one.extensions, other.extensions)
-  require one.falls_due_on(due) and other.falls_due_on(other_due)
-
-  claim due <= other_due
-}
-
-proof fn more_extensions_rotate_no_sooner(
-  first: Record,
-  own: CurrentTour,
-  on: Date,
-  second: Record,
-  others: CurrentTour,
-  then: Date,
-) {
-  spec past = first.by(on.day_number())
-  spec other_past = second.by(then.day_number())
-
-  require identical(first.policy, second.policy)
-  require identical(record.moves_in(past), record.moves_in(other_past))
-  require Service.serving(own).follows(first, on) and Service.serving(others).follows(second, then)
-
-  claim (own.rotation is none) == (others.rotation is none)
-  claim if are_among(latest_extensions(past), latest_extensions(other_past))
-      and own.rotation is some(sooner)
-      and others.rotation is some(later) {
-    sooner.due.day_number() <= later.due.day_number()
-  }
-
-  if own.rotation is some(sooner) and others.rotation is some(later) {
-    spec due = sooner.due.day_number()
-    spec other_due = later.due.day_number()
-    prove every one: Tour {
-      every other: Tour {
-        if identical(one.post, other.post)
-            and one.start == other.start
-            and are_among(one.extensions, other.extensions)
-            and one.falls_due_on(due)
-            and other.falls_due_on(other_due) {
-          due <= other_due
-        }
-      }
-    } by {
-      tour_falls_due_no_sooner(one, due, other, other_due)
-    }
-  }
-}
-
-proof fn same_moves_rotate_in_order(
-  first: Record,
-  own: Service,
-  second: Record,
-  others: Service,
-  on: Date,
-) {
-  spec past = first.by(on.day_number())
-  spec other_past = second.by(on.day_number())
-
-  require identical(first.policy, second.policy)
-  require identical(record.moves_in(past), record.moves_in(other_past))
-  require own.follows(first, on) and others.follows(second, on)
-
-  claim if are_among(latest_extensions(past), latest_extensions(other_past)) {
-    own.rotates_no_later_than(others)
-  }
-
-  if own is :serving(own_tour) and others is :serving(other_tour) {
-    more_extensions_rotate_no_sooner(first, own_tour, on, second, other_tour, on)
-  }
 }
 
 proof fn one_more_extension(before: [Event], event: Event, after: [Event], tour_index: Int) {
@@ -181,31 +109,4 @@ proof fn extension_lasts(past: [Event], at: Int) {
   }
 
   if at < past.size - 1 { extension_lasts(past[..past.size - 1], at) }
-}
-
-proof fn current_tour_keeps_date(
-  career: Career,
-  dependents: [Name],
-  at: Int,
-  found: Service,
-  on: Date,
-) {
-  spec recorded = career.record()
-  spec events = recorded.events
-
-  require is_in_current_tour(events, at, on.day_number())
-  require record.can_follow(events[at], events[..at], recorded.policy, dependents)
-  require found.follows(recorded, on)
-
-  claim if events[at].change.value is :extension(extension) {
-    found.rotation_day() is some(due) and extension.until.day_number() <= due
-  }
-
-  if events[at].change.value is :extension(_) {
-    spec past = recorded.by(on.day_number())
-    past_is_a_prefix(career, on.day_number())
-    extension_lasts(past, at)
-    prove record.post_after(past) is some(post) and post != recorded.policy.home
-    record.last_move_gives_the_post(past)
-  }
 }

@@ -1,13 +1,5 @@
-// Why a history that's accepted has none of the slips that would give wrong figures.
+// Why an accepted history leaves nobody on duty after an evacuation, and undoes no arrival.
 part of standing
-
-proof fn past_is_sound(policy: Policy, employee: Employee, career: Career, day: Day) {
-  require record.is_valid(policy, employee) and identical(career.record(), Record(policy, employee))
-
-  claim record.is_sound(career.record().by(day), policy, employee.dependents)
-
-  past_is_a_prefix(career, day)
-}
 
 proof fn duty_follows_every_evacuation(past: [Event], policy: Policy, dependents: [Name]) {
   require record.is_sound(past, policy, dependents)
@@ -16,23 +8,6 @@ proof fn duty_follows_every_evacuation(past: [Event], policy: Policy, dependents
 
   if past.last() is some(last) {
     duty_follows_every_evacuation(past[..past.size - 1], policy, dependents)
-  }
-}
-
-proof fn postings_are_days_apart(past: [Event], policy: Policy, dependents: [Name]) {
-  spec moves = record.moves_in(past)
-
-  require record.is_sound(past, policy, dependents)
-
-  claim every at in 0..moves.size - 1 {
-    if moves[at].change.value is :posting(_) and moves[at + 1].change.value is :posting(_) {
-      moves[at].on.day_number() < moves[at + 1].on.day_number()
-    }
-  }
-
-  if past.last() is some(last) {
-    record.last_is_latest(past, policy, dependents)
-    postings_are_days_apart(past[..past.size - 1], policy, dependents)
   }
 }
 
