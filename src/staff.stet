@@ -90,42 +90,75 @@ internal fn answer_each<T: Owned>(
 
   records = document.root().items() catch e { fail Problem.not_a_list(e) }
 
-  var answers = List<T>(), spells = List<Spell>(), refused = List<RefusedRecord>()
-  spec var employees: List<Employee> = []
+  var sound = List<SoundRecord<T>>(), refused = List<RefusedRecord>()
   for at, written in records.list() {
-    invariant are_spells_of(spells, employees, policy)
-    invariant every spell in spells { spell.number <= at }
-    invariant employees.size == answers.size and every done, employee in employees {
-      answer(policy, employee) returns given and identical(given, answers[done])
+    invariant are_in_order(sound, policy) and every one in sound {
+      one.spell.number <= at
+        and answer(policy, one.employee) returns given
+        and identical(given, one.answer)
     }
 
-    {
-      employee = written.decode_strict<Employee>()
-      answers.push(answer(policy, employee))
-      spec employees = employees + [employee]
-      spells.push(Spell { number: at + 1, name: employee.name, period: service_of(employee) })
-    } catch failure {
-      fault = match failure {
-        json.Error(e) => Fault.bad_field(e)
-        Refusal(refusal) => Fault.bad_history(refusal)
-      }
-
-      refused.push(RefusedRecord { number: at + 1, name: name_in(written), fault })
+    sound.push(answer_record(policy, at + 1, written, answer)) catch refusal {
+      refused.push(refusal)
     }
   }
 
-  overlapped = overlaps.find(spells)
-  refused.append(spells.filter_map(spell => RefusedRecord {
-    number: spell.number,
-    name: spell.name,
-    fault: :overlaps(try overlapped.get(spell.number)),
-  }))
-
+  refused.append(overlapping(sound))
   if not refused.is_empty() {
     fail Problem.refused_records(refused.sorted_by(one => one.number))
   }
 
+  spec employees = sound.map(one => one.employee)
   prove count_no_day_twice(policy, employees)
+  answers = answers_of(sound)
+  prove every at, employee in employees {
+    answer(policy, employee) returns given and identical(given, answers[at])
+  }
+
+  answers
+}
+
+// A record that has no fault of its own. It may still overlap another.
+data SoundRecord<T: Owned> { employee: ProofOnly<Employee>, spell: Spell, answer: T }
+
+fn answer_record<T: Owned>(
+  policy: Policy,
+  number: Int,
+  written: json.Node,
+  answer: pure fn(Policy, Employee) -> T fails Refusal,
+) -> SoundRecord<T> fails RefusedRecord {
+  employee = written.decode_strict<Employee>() catch e {
+    fail RefusedRecord { number, name: name_in(written), fault: :bad_field(e) }
+  }
+
+  given = answer(policy, employee) catch refusal {
+    fail RefusedRecord { number, name: employee.name, fault: :bad_history(refusal) }
+  }
+
+  SoundRecord {
+    employee: proof_only(employee),
+    spell: Spell { number, name: employee.name, period: service_of(employee) },
+    answer: given,
+  }
+}
+
+// Refuses each record that shares a day of service with one above it of the same name.
+fn overlapping<T: Owned>(sound: [SoundRecord<T>]) -> List<RefusedRecord> {
+  spells = sound.map(one => one.spell)
+  found = overlaps.find(spells)
+  spells.filter_map(spell => {
+    above = try found.get(spell.number)
+    RefusedRecord { number: spell.number, name: spell.name, fault: :overlaps(above) }
+  })
+}
+
+// `map` would copy each answer, and together they may be most of the program's memory.
+fn answers_of<T: Owned>(take sound: List<SoundRecord<T>>) -> List<T> {
+  claim result.size == (old sound).size
+    and every at, given in result { identical(given, (old sound)[at].answer) }
+
+  var answers = List<T>()
+  for one in take sound { answers.push(take one.answer) }
   answers
 }
 
@@ -186,10 +219,10 @@ spec fn count_no_day_twice(policy: Policy, employees: [Employee]) -> Bool {
   }
 }
 
-spec fn are_spells_of(spells: [Spell], employees: [Employee], policy: Policy) -> Bool {
-  spells.size == employees.size and every at, spell in spells {
-    spell.name == employees[at].name
-      and is_service_in(spell.period, Record(policy, employees[at]))
-      and every earlier in 0..at { spells[earlier].number < spell.number }
+spec fn are_in_order<T: Owned>(sound: [SoundRecord<T>], policy: Policy) -> Bool {
+  every at, one in sound {
+    one.spell.name == one.employee.name
+      and is_service_in(one.spell.period, Record(policy, one.employee))
+      and every earlier in 0..at { sound[earlier].spell.number < one.spell.number }
   }
 }
