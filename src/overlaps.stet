@@ -1,9 +1,12 @@
 // Finds the records that would count one person's day twice.
-import ./calendar { Day, Period }
+import ./calendar { Day }
 import ./policy { Name }
 
-// A record's number in the staff file, and its days of service.
-pub data Spell { number: Int, name: Name, period: Period }
+// A record's number in the staff file, and its days of service. They run from `from` up to `until`,
+// which is left out, and is none if the record has no separation.
+pub data Spell { number: Int, name: Name, from: Day, until: Day? }
+
+fn Spell.has_ended_by(self, day: Day) -> Bool { @until is some(end) and end <= day }
 
 // For each record that shares a day with one above it of the same name, the number of such a one.
 pub fn find(spells: [Spell]) -> Map<Int, Int> {
@@ -19,12 +22,12 @@ pub fn find(spells: [Spell]) -> Map<Int, Int> {
       }
     }
 
-    var served = namesakes.filter(spell => spell.period.days() > 0)
-    served.sort_by(spell => spell.period.from)
+    var served = namesakes.filter(spell => not spell.has_ended_by(spell.from))
+    served.sort_by(spell => spell.from)
 
     // Any two of this name that overlap are among those that are swept.
     prove every spell in spells {
-      if spell.name == name and spell.period.days() > 0 { served.has(spell) }
+      if spell.name == name and spell.has(spell.from) { served.has(spell) }
     }
 
     for below, above in sweep(served) { found[below] = above }
@@ -37,9 +40,9 @@ pub fn find(spells: [Spell]) -> Map<Int, Int> {
 // slow for a name with many. Those that are going on at once all overlap, so only the highest in
 // the file can have escaped notice, and a new one need only be compared with that.
 fn sweep(spells: [Spell]) -> Map<Int, Int> {
-  proved require every spell in spells { spell.name == spells[0].name and spell.period.days() > 0 }
+  proved require every spell in spells { spell.name == spells[0].name and spell.has(spell.from) }
   proved require every later in 0..spells.size {
-    every earlier in 0..later { spells[earlier].period.from <= spells[later].period.from }
+    every earlier in 0..later { spells[earlier].from <= spells[later].from }
   }
 
   claim has_every_overlap(result, spells) and has_only_overlaps(result, spells)
@@ -50,10 +53,10 @@ fn sweep(spells: [Spell]) -> Map<Int, Int> {
     invariant is_heap(begun.items(), is_above)
     invariant every held in begun.items() { spells[..at].has(held) }
     invariant every done in spells[..at] {
-      begun.items().has(done) or done.period.until <= spells[at - 1].period.from
+      begun.items().has(done) or done.has_ended_by(spells[at - 1].from)
     }
 
-    drop_ended(edit begun, spell.period.from)
+    drop_ended(edit begun, spell.from)
     if begun.peek() is some(highest) {
       if is_above(highest, spell) { found[spell.number] = highest.number }
       if is_above(spell, highest) { found[highest.number] = spell.number }
@@ -71,20 +74,24 @@ fn drop_ended(edit begun: Heap<Spell>, day: Day) {
 
   claim is_heap(begun.items(), is_above)
   claim every held in begun.items() { (old begun).items().has(held) }
-  claim every held in (old begun).items() { begun.items().has(held) or held.period.until <= day }
+  claim every held in (old begun).items() { begun.items().has(held) or held.has_ended_by(day) }
   claim if begun.peek() is some(highest) {
-    day < highest.period.until and every held in begun.items() { highest.number <= held.number }
+    not highest.has_ended_by(day) and every held in begun.items() { highest.number <= held.number }
   }
 
-  while begun.peek() is some(highest) and highest.period.until <= day { begun.pop(is_above) }
+  while begun.peek() is some(highest) and highest.has_ended_by(day) { begun.pop(is_above) }
 }
 
 fn is_above(one: Spell, other: Spell) -> Bool { one.number < other.number }
 
+pub spec fn Spell.has(self, day: Day) -> Bool {
+  @from <= day and if @until is some(end) { day < end } else { true }
+}
+
+// Two spells that share any day share the first day of the later one.
 pub spec fn overlap(above: Spell, below: Spell) -> Bool {
-  above.number < below.number
-    and above.name == below.name
-    and max(above.period.from, below.period.from) < min(above.period.until, below.period.until)
+  day = max(above.from, below.from)
+  above.number < below.number and above.name == below.name and above.has(day) and below.has(day)
 }
 
 pub spec fn has_every_overlap(found: Map<Int, Int>, spells: [Spell]) -> Bool {

@@ -1,6 +1,6 @@
 // Reads a staff file, for the command and for other programs alike.
 import json { Json }
-import ./calendar { Day, Period }
+import ./calendar { Day }
 import ./career { Career, Refusal }
 import ./history { Change, Employee, Event }
 import ./overlaps { Spell }
@@ -92,10 +92,9 @@ internal fn answer_each<T: Owned>(
 
   var sound = List<SoundRecord<T>>(), refused = List<RefusedRecord>()
   for at, written in records.list() {
-    invariant are_in_order(sound, policy) and every one in sound {
-      one.spell.number <= at
-        and answer(policy, one.employee) returns given
-        and identical(given, one.answer)
+    invariant have_own_spells(sound, policy, at + 1)
+    invariant every one in sound {
+      answer(policy, one.employee) returns given and identical(given, one.answer)
     }
 
     sound.push(answer_record(policy, at + 1, written, answer)) catch refusal {
@@ -119,7 +118,7 @@ internal fn answer_each<T: Owned>(
 }
 
 // A record that has no fault of its own. It may still overlap another.
-data SoundRecord<T: Owned> { employee: ProofOnly<Employee>, spell: Spell, answer: T }
+data SoundRecord<T: Owned> { employee: ProofOnly<Employee>, spell: Spell?, answer: T }
 
 fn answer_record<T: Owned>(
   policy: Policy,
@@ -135,16 +134,22 @@ fn answer_record<T: Owned>(
     fail RefusedRecord { number, name: employee.name, fault: :bad_history(refusal) }
   }
 
-  SoundRecord {
-    employee: proof_only(employee),
-    spell: Spell { number, name: employee.name, period: service_of(employee) },
-    answer: given,
-  }
+  SoundRecord { employee: proof_only(employee), spell: spell_of(number, employee), answer: given }
 }
 
 // Refuses each record that shares a day of service with one above it of the same name.
 fn overlapping<T: Owned>(sound: [SoundRecord<T>]) -> List<RefusedRecord> {
-  spells = sound.map(one => one.spell)
+  claim if result.is_empty() {
+    every one in sound {
+      every other in sound {
+        if one.spell is some(above) and other.spell is some(below) {
+          not overlaps.overlap(above, below)
+        }
+      }
+    }
+  }
+
+  spells = sound.filter_map(one => one.spell)
   found = overlaps.find(spells)
   spells.filter_map(spell => {
     above = try found.get(spell.number)
@@ -169,41 +174,40 @@ fn name_in(written: json.Node) -> Name? {
   named.name
 }
 
-// The days from the first posting up to any separation.
-fn service_of(employee: Employee) -> Period {
+// The days from the first posting up to any separation. There's no spell without a posting.
+fn spell_of(number: Int, employee: Employee) -> Spell? {
+  claim if result is some(spell) { spell.number == number and spell.name == employee.name }
   claim every policy: Policy { is_service_in(result, Record(policy, employee)) }
 
-  // No event is dated near the calendar's last day, so that day can stand for never.
-  prove every event in employee.events { event.on.day_number() < calendar.last_day - 1 }
-  Period {
-    from: earliest(employee.events, change => change is :posting(_)),
-    until: earliest(employee.events, change => change is :separation(_)),
-  }
+  from = try earliest(employee.events, change => change is :posting(_))
+  until = earliest(employee.events, change => change is :separation(_))
+  Spell { number, name: employee.name, from, until }
 }
 
-// The first day with such an event, or else the calendar's last day.
-fn earliest(events: [Event], is_wanted: pure fn(Change) -> Bool) -> Day {
+// The first day with such an event.
+fn earliest(events: [Event], is_wanted: pure fn(Change) -> Bool) -> Day? {
   claim every event in events {
-    if is_wanted(event.change.value) { result <= event.on.day_number() }
+    if is_wanted(event.change.value) { result is some(day) and day <= event.on.day_number() }
   }
 
-  claim result == calendar.last_day or any event in events {
-    is_wanted(event.change.value) and result == event.on.day_number()
+  claim if result is some(day) {
+    any event in events {
+      is_wanted(event.change.value) and day == event.on.day_number()
+    }
   }
 
   days = events.filter_map(event => {
     if is_wanted(event.change.value) { some(event.on.day_number()) } else { none }
   })
 
-  days.min() else calendar.last_day
+  days.min()
 }
 
-// No period has the calendar's last day, so the day before stands for it.
-spec fn is_service_in(period: Period, recorded: Record) -> Bool {
+spec fn is_service_in(spell: Spell?, recorded: Record) -> Bool {
   opaque
 
   every day: Day {
-    period.has(min(day, calendar.last_day - 1)) == recorded.is_in_service(day)
+    (spell is some(served) and served.has(day)) == recorded.is_in_service(day)
   }
 }
 
@@ -219,10 +223,20 @@ spec fn count_no_day_twice(policy: Policy, employees: [Employee]) -> Bool {
   }
 }
 
-spec fn are_in_order<T: Owned>(sound: [SoundRecord<T>], policy: Policy) -> Bool {
+// Each spell is its own record's, and they're numbered in order, below `next_number`.
+spec fn have_own_spells<T: Owned>(
+  sound: [SoundRecord<T>],
+  policy: Policy,
+  next_number: Int,
+) -> Bool {
   every at, one in sound {
-    one.spell.name == one.employee.name
-      and is_service_in(one.spell.period, Record(policy, one.employee))
-      and every earlier in 0..at { sound[earlier].spell.number < one.spell.number }
+    is_service_in(one.spell, Record(policy, one.employee))
+      and if one.spell is some(spell) {
+        spell.name == one.employee.name and spell.number < next_number and every earlier in 0..at {
+          if sound[earlier].spell is some(above) { above.number < spell.number }
+        }
+      } else {
+        true
+      }
   }
 }
