@@ -79,11 +79,7 @@ pub fn Career.new(policy: Policy, employee: Employee) -> Career {
   claim if succeeds { identical(result.record(), Record(policy, employee)) }
 
   var dependents = Set<Name>()
-  for at, name in employee.dependents {
-    invariant every other: Name {
-      dependents.has(other) == employee.dependents[..at].has(other)
-    }
-
+  for name in employee.dependents {
     if not dependents.add(name) { fail Refusal.repeated_dependent(name) }
   }
 

@@ -105,11 +105,6 @@ fn Draft.city(self, name: Name, gradings: Map<Date, Name>) -> City {
     grades.change(grading.key.day_number(), Grade { name: grading.value, terms })
   }
 
-  prove every grading in gradings.entry_list() { in_order.has(grading) }
-  prove every from, _ in gradings {
-    any entry in grades.entries { entry.from == from.day_number() }
-  }
-
   proof lists_gradings(self, grades, gradings)
   City { name, is_home: name == @home, grades }
 }

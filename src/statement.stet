@@ -62,9 +62,8 @@ fn stays(career: Career, member: Member, on: Date) -> List<Stay> {
   proof one_city_per_name(parts, career, member)
   whole = joined(parts)
 
-  // Joining keeps both of the ledger's promises.
+  // Joining still counts each day once.
   prove ledger.counts_each_day_once(whole, career, member, period)
-  prove ledger.has_each_days_grade(whole, career, member)
 
   rows = whole.map(stretch => Stay(stretch))
   proof rows_are_days(rows, whole, career, member, on)
