@@ -196,11 +196,14 @@ fn earliest(events: [Event], is_wanted: pure fn(Change) -> Bool) -> Day? {
     }
   }
 
-  days = events.filter_map(event => {
-    if is_wanted(event.change.value) { some(event.on.day_number()) } else { none }
-  })
+  var first: Day? = none
+  for event in events {
+    if not is_wanted(event.change.value) { continue }
+    day = event.on.day_number()
+    first = min(first else day, day)
+  }
 
-  days.min()
+  first
 }
 
 spec fn is_service_in(spell: Spell?, recorded: Record) -> Bool {
