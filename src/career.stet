@@ -170,6 +170,7 @@ fn Career.add(
 
   proof next_status(self, event, policy, dependents)
   status = @status_after(event, policy, dependents)
+  prove status.is_graded_by(day) and status.follows(policy, @events + [event])
 
   if event.change.value is :home_trip(who) {
     traveller = who.member()

@@ -38,6 +38,9 @@ pub fn stretches(career: Career, member: Member, period: Period) -> List<Stretch
         }
     }
 
+    // The span's status began on or before its first day, when its cities already had grades.
+    prove span.period.has(span.period.from)
+    prove span.value.is_graded_by(span.period.from)
     if span.value.place_of(member) is some(place) { found.append(by_grade(place, span.period)) }
   }
 

@@ -49,6 +49,7 @@ pub fn begun_by(career: Career, today: Day) -> List<Tour> {
 
     proof past_is_a_prefix(career, event.on.day_number())
     proof one_more_event(career.events, at)
+    prove identical(career.events[..at + 1], career.events[..at] + [event])
     proof record.evacuation_after(career.events[..at], event)
     proof no_extension_before_its_tour(career.events[..at], found.size)
     proof posting_begins_an_assignment(career, at)

@@ -11,6 +11,13 @@ proof fn last_move_decides(career: Career, today: Day) {
   }
 
   past_is_a_prefix(career, today)
+
+  // A history's first event is a posting, so it's the first move too.
+  spec past = recorded.by(today)
+  if past.first() is some(first) {
+    prove first.change.value is :posting(_)
+    prove identical(moves, [first] + record.moves_in(past[1..]))
+  }
 }
 
 proof fn past_is_sound(policy: Policy, employee: Employee, career: Career, day: Day) {
