@@ -192,7 +192,8 @@ has a date, `on`, and a `type`, which decides its other fields.
 ## What's refused
 
 If any record is refused, the command names the first fault in each such record, and reports on
-nobody. In both files, an unknown or missing field is refused, and names have to match exactly.
+nobody. In both files, an unknown field is refused, and so is a missing one that has no default.
+Names have to match exactly.
 
 **A history** has to begin with a posting, and nothing may follow a separation. It may not list a
 dependent twice. Any event is refused if it's dated before the one above it, if it names a dependent
